@@ -1,0 +1,1 @@
+// Restores readable names and inlined calls in a stream of crash reports.
