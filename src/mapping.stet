@@ -1,0 +1,151 @@
+// One build's mapping table, read from the mapping.txt that R8 or ProGuard writes.
+
+import json
+
+pub type LineNumber = u32
+
+// Both ends are included.
+pub data LineRange { first: LineNumber, last: LineNumber } where first <= last
+
+// How the line number in a frame leads to a line of source.
+pub type SourceLines = unchanged | fixed(LineNumber) | shifted(by: Int) | unknown
+
+// A method of the source. Its name includes its class, as in "com.bank.Ledger.post".
+pub data Origin { name: Text, lines: SourceLines }
+
+// A stretch of compiled code. An entry with no range stands for a whole method.
+pub data Entry {
+  range: LineRange?,
+  // The innermost inlined call comes first, and the method that holds the code comes last.
+  origins: List<Origin>,
+} where origins.size > 0
+
+// The methods are listed by short name, which several of them may share.
+pub data Class { name: Text, methods: Map<Text, List<Entry>> }
+
+pub type Mapping {
+  pub readonly build: Text,
+  // By short name.
+  pub readonly classes: Map<Text, Class>,
+  // By the readable name of a class.
+  pub readonly source_files: Map<Text, Text>,
+}
+
+pub type InvalidMapping = bad_line(Int) | no_classes
+
+// A table with any bad line is refused whole, since the missing entry could be the true name.
+pub fn Mapping.parse(build: Str, contents: [u8]) -> Mapping fails InvalidMapping {
+  claim if succeeds { result.build == build }
+
+  var reader = Reader {}, line_number = 0
+  for line in contents.split('\n') {
+    line_number += 1
+    text = line.utf8() else fail :bad_line(line_number)
+    reader.read_line(text) catch BadLine(_) { fail :bad_line(line_number) }
+  }
+
+  if reader.classes.is_empty() { fail :no_classes }
+  Mapping { build, classes: reader.classes, source_files: reader.source_files }
+}
+
+type BadLine {}
+
+type Reader {
+  classes: Map<Text, Class> = Map(),
+  source_files: Map<Text, Text> = Map(),
+  // The short name of the method on the line above, not counting comments.
+  previous_method: Text? = none,
+}
+
+fn Reader.read_line(edit self, line: Str) {
+  text = line.trim_prefix("\u{feff}").trim()
+  if text.is_empty() { return }
+  if text.strip_prefix("#") is some(comment) { return @read_comment(comment.trim()) }
+
+  (left, some(right)) = text.cut_text(" -> ") else fail BadLine {}
+  if right.strip_suffix(":") is some(short_name) {
+    @read_class(left, short_name)
+  } else if left.has('(') {
+    @read_method(left, right)
+  } else if left.has(' ') and not @classes.is_empty() {
+    @previous_method = none  // This is a field, which no frame names.
+  } else {
+    fail BadLine {}
+  }
+}
+
+fn Reader.read_class(edit self, name: Str, short_name: Str) {
+  // A short name that comes twice is a sign of two builds' tables in one file.
+  if short_name.is_empty() or @classes.has(short_name) { fail BadLine {} }
+  @classes[short_name] = Class { name, methods: Map() }
+  @previous_method = none
+}
+
+fn Reader.read_method(edit self, description: Str, short_name: Str) {
+  if @classes.is_empty() { fail BadLine {} }
+  edit class = @classes.value_at(@classes.size - 1)
+  (range, origin) = parse_method(description, class.name) else fail BadLine {}
+  edit entries = class.methods.get_or_insert(short_name, [])
+
+  // The caller of inlined code repeats that code's range, and gives the one line of its call.
+  is_caller = @previous_method == short_name and range is not none and origin.lines is :fixed(_)
+  if is_caller and edit entries.last() is some(inlined) and inlined.range == range {
+    inlined.origins.push(origin)
+  } else {
+    entries.push(Entry { range, origins: [origin] })
+  }
+
+  @previous_method = short_name
+}
+
+// R8 puts further facts in comments, as JSON objects. Those that aren't known here are skipped.
+fn Reader.read_comment(edit self, comment: Str) {
+  if not comment.starts_with(`{`) { return }
+  document = json.parse(comment) catch _ { return }
+  @read_fact(document.root()) catch json.Error(_) { fail BadLine {} }
+}
+
+fn Reader.read_fact(edit self, fact: json.Node) {
+  if fact.at("id").as_text() == "sourceFile" {
+    if @classes.is_empty() { fail BadLine {} }
+    @source_files[@classes.value_at(@classes.size - 1).name] = fact.at("fileName").text()
+  }
+}
+
+// Reads `1:3:void post(int):40:42`, in which the numbers at either end are optional. A method
+// that came from another class has that class in its name.
+fn parse_method(description: Str, class_name: Str) -> (LineRange?, Origin)? {
+  (head, some(tail)) = description.cut_last('(') else return none
+  (range, declaration) = try parse_range(head)
+  name = try declaration.cut(' ').1
+  if name.is_empty() { return none }
+
+  lines = try parse_source_lines(try tail.cut(')').1, range)
+  (range, Origin { name: if name.has('.') { name } else { "{class_name}.{name}" }, lines })
+}
+
+// Returns the range that the text starts with, if it has one, and the rest of the text.
+fn parse_range(head: Str) -> (LineRange?, Str)? {
+  (first_text, some(after_first)) = head.cut(':') else return (none, head)
+  (last_text, some(rest)) = after_first.cut(':') else return none
+  first = try parse_line_number(first_text)
+  last = try parse_line_number(last_text)
+  if first > last { return none }
+  (LineRange { first, last }, rest)
+}
+
+fn parse_source_lines(text: Str, range: LineRange?) -> SourceLines? {
+  if text.is_empty() { return :unchanged }
+  (first_text, last_text) = (try text.strip_prefix(":")).cut(':')
+  first = try parse_line_number(first_text)
+  last = try parse_line_number(last_text else first_text)
+
+  if first == last { return :fixed(first) }
+  if range is some(compiled) and Int(compiled.last) - compiled.first == Int(last) - first {
+    return :shifted(Int(first) - compiled.first)
+  }
+
+  :unknown
+}
+
+pub fn parse_line_number(text: Str) -> LineNumber? { u32.of(try text.to_u64()) }
