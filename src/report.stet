@@ -1,0 +1,48 @@
+// Restores one whole report.
+
+import ./frame { Frame }
+import ./mapping { Mapping }
+import ./render { render }
+import ./resolve { readings_of }
+
+pub type Build = named(Text) | missing | conflicting
+
+// Finds the build that a report names. Two different builds may mean that two reports ran
+// together, and then there's no telling which frames belong to which.
+pub fn build_of(report: [u8]) -> Build {
+  spec lines = report.split_inclusive('\n')
+
+  claim if result is :named(build) {
+    (any line in lines { build_on(line) == build.bytes })
+      and every line in lines { build_on(line) is none or build_on(line) == build.bytes }
+  }
+
+  names = report.split_inclusive('\n').filter_map(line => build_on(line))
+  first = names.first() else return :missing
+  if names.any(name => name != first) { return :conflicting }
+  if first.utf8() is some(name) and not name.is_empty() { :named(name) } else { :missing }
+}
+
+fn build_on(line: [u8]) -> [u8]? { (try line.strip_prefix("Build:")).trim() }
+
+pub fn restore(report: [u8], mapping: Mapping) -> List<u8> {
+  proved require build_of(report) is :named(build) and build == mapping.build
+
+  restore_lines(report.split_inclusive('\n'), mapping).flat_map(line => line)
+}
+
+// Returns the text that takes the place of each line.
+fn restore_lines(lines: [[u8]], mapping: Mapping) -> List<List<u8>> {
+  claim result.size == lines.size
+  claim every i, line in lines {
+    if Frame.parse(line) is none { result[i] == line }
+  }
+
+  lines.map(line => restore_line(line, mapping))
+}
+
+fn restore_line(line: [u8], mapping: Mapping) -> List<u8> {
+  frame = Frame.parse(line) else return line
+  readings = readings_of(frame, mapping)
+  if readings.is_empty() { line } else { render(frame, readings, mapping).into_bytes() }
+}
