@@ -1,0 +1,78 @@
+// Cuts a stream of bytes into whole reports and the lines between them.
+
+const begin_marker = "=== crash report ==="
+const end_marker = "=== end of report ==="
+
+// A whole report with its markers, or one line outside any report.
+pub data Piece { is_report: Bool, bytes: List<u8> }
+
+pub type Splitter {
+  pub readonly ready: Deque<Piece> = Deque(),
+  // The complete lines of a report that hasn't ended. It's empty between reports.
+  open_report: List<u8> = [],
+  open_line: List<u8> = [],
+}
+
+pub fn Splitter.new() -> Splitter { Splitter {} }
+
+// All that was pushed and hasn't been popped, in order.
+pub spec fn Splitter.held(self) -> [u8] {
+  @ready.items().flat_map(piece => piece.bytes) + @open_report + @open_line
+}
+
+pub fn Splitter.push(edit self, chunk: [u8]) {
+  claim @held() == (old self).held() + chunk
+
+  var at = 0
+  while chunk[at..].find('\n') is some(length) {
+    invariant 0 <= at <= chunk.size and @held() == (old self).held() + chunk[..at]
+
+    @open_line.extend(chunk[at..at + length + 1])
+    @close_line()
+    at += length + 1
+  }
+
+  @open_line.extend(chunk[at..])
+}
+
+// Ends the stream, so that its last line and its last report are complete as they stand.
+pub fn Splitter.finish(edit self) {
+  claim @held() == (old self).held()
+  claim @held() == @ready.items().flat_map(piece => piece.bytes)
+
+  if not @open_line.is_empty() { @close_line() }
+  @close_report()
+}
+
+pub fn Splitter.pop(edit self) -> Piece? {
+  claim result == (old @ready).first()
+  claim (old self).held() == if result is some(piece) { piece.bytes + @held() } else { @held() }
+
+  @ready.pop_front()
+}
+
+fn Splitter.close_line(edit self) {
+  claim @held() == (old self).held() and @open_line.is_empty()
+
+  line = replace(edit @open_line, [])
+  begins = has_marker(line, begin_marker)
+  if begins { @close_report() }
+
+  if begins or not @open_report.is_empty() {
+    @open_report.extend(line)
+    if has_marker(line, end_marker) { @close_report() }
+  } else {
+    @ready.push_back(Piece { is_report: false, bytes: line })
+  }
+}
+
+fn Splitter.close_report(edit self) {
+  claim @held() == (old self).held() and @open_report.is_empty() and @open_line == old @open_line
+
+  if @open_report.is_empty() { return }
+  @ready.push_back(Piece { is_report: true, bytes: replace(edit @open_report, []) })
+}
+
+// A marker may follow other text. If a report is cut off in the middle of a line, the next one's
+// marker lands on that line, and missing it would give the next one's frames the wrong build.
+fn has_marker(line: [u8], marker: Str) -> Bool { line.trim_end().ends_with(marker) }
