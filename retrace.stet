@@ -1,1 +1,158 @@
 // Restores readable names and inlined calls in a stream of crash reports.
+//
+// The host pushes bytes in and calls `next` for what's ready. The library reads no files: when it
+// lacks a build's mapping, it waits for the host to supply it or skip it.
+
+import ./src/mapping { InvalidMapping, Mapping }
+import ./src/report { build_of, restore }
+import ./src/splitter { Splitter }
+
+pub type Event =
+  // Everything that's complete has been handed out.
+  | needs_input
+  // The stream is paused until `supply` or `skip` is called for this build.
+  | needs_mapping(Text)
+  // One line from outside any report.
+  | text(List<u8>)
+  | report(Report)
+
+pub type Status = restored | mapping_skipped | build_missing | builds_conflict
+
+pub data Report {
+  status: Status,
+  // This is none if the report doesn't name exactly one build.
+  build: Text?,
+  original: List<u8>,
+  // This equals the original unless the status is `restored`.
+  text: List<u8>,
+}
+
+// The stream isn't waiting for the mapping of that build.
+pub data NotAsked {}
+
+pub type MappingCount = Int where it >= 1
+
+pub type Restorer {
+  splitter: Splitter,
+  // The one that was used most recently comes last.
+  mappings: List<Mapping> = [],
+  max_mappings: MappingCount,
+  // The host has no mapping for the report that's first in line.
+  is_skipping: Bool = false,
+}
+  claim @mappings.size <= @max_mappings
+
+// Keeps up to `max_mappings` mappings loaded, and drops the one that has gone unused the longest.
+export fn Restorer.new(max_mappings: MappingCount) -> Restorer {
+  Restorer { splitter: Splitter.new(), max_mappings }
+}
+
+// Adds the next bytes of the stream, which may be cut anywhere. It can be called during a pause.
+export fn Restorer.push(edit self, chunk: [u8]) {
+  claim @splitter.held() == (old @splitter).held() + chunk
+  claim identical(@mappings, old @mappings)
+
+  @splitter.push(chunk)
+}
+
+// Ends the stream. Whatever is pushed afterward is a new stream, which uses the same mappings.
+export fn Restorer.finish(edit self) {
+  claim @splitter.held() == (old @splitter).held()
+  claim identical(@mappings, old @mappings)
+
+  @splitter.finish()
+}
+
+export fn Restorer.next(edit self) -> Event {
+  // What's handed out is the front of what was held, and the rest stays held.
+  claim (old @splitter).held() == input_of(result) + @splitter.held()
+  claim (result is :needs_input) == (old @splitter).ready.is_empty()
+  claim if result is :needs_mapping(_) { identical(self, old self) }
+  claim every mapping in @mappings {
+    any before in old @mappings { identical(mapping, before) }
+  }
+
+  claim if result is :report(report) {
+    if report.status == :restored {
+      any mapping in old @mappings {
+        build_of(report.original) == :named(mapping.build)
+          and report.text == restore(report.original, mapping)
+      }
+    } else {
+      report.text == report.original
+    }
+  }
+
+  if @awaited_build() is some(build) { return :needs_mapping(build) }
+  piece = @splitter.pop() else return :needs_input
+  if not piece.is_report { return :text(piece.bytes) }
+
+  @is_skipping = false
+  :report(match build_of(piece.bytes) {
+    :missing => unrestored(piece.bytes, :build_missing, none)
+    :conflicting => unrestored(piece.bytes, :builds_conflict, none)
+    :named(build) => if position_of(@mappings, build) is some(at) {
+      mapping = @mappings.remove(at)
+      text = restore(piece.bytes, mapping)
+      @mappings.push(mapping)
+      Report { status: :restored, build, original: piece.bytes, text }
+    } else {
+      unrestored(piece.bytes, :mapping_skipped, build)
+    }
+  })
+}
+
+// Ends a pause with the contents of that build's mapping.txt. If it fails, the pause goes on.
+export fn Restorer.supply(edit self, build: Str, contents: [u8]) fails NotAsked | InvalidMapping {
+  claim identical(@splitter, old @splitter)
+  claim if fails { identical(self, old self) }
+  claim if succeeds {
+    (old self).awaited_build() == build and @awaited_build() is none
+  }
+
+  // A table is only ever filed under the build that it was supplied for.
+  claim every mapping in @mappings {
+    (any before in old @mappings { identical(mapping, before) })
+      or Mapping.parse(build, contents) returns parsed and identical(mapping, parsed)
+  }
+
+  if @awaited_build() != build { fail NotAsked {} }
+  mapping = Mapping.parse(build, contents)
+  if @mappings.size == @max_mappings { _ = @mappings.remove(0) }
+  @mappings.push(mapping)
+}
+
+// Ends a pause by letting the waiting report through unchanged. The next report of that build asks
+// again, since its mapping may have been uploaded by then.
+export fn Restorer.skip(edit self, build: Str) fails NotAsked {
+  claim identical(@splitter, old @splitter) and identical(@mappings, old @mappings)
+  claim succeeds == ((old self).awaited_build() == build)
+  claim if succeeds { @awaited_build() is none } else { identical(self, old self) }
+
+  if @awaited_build() != build { fail NotAsked {} }
+  @is_skipping = true
+}
+
+fn Restorer.awaited_build(self) -> Text? {
+  piece = try @splitter.ready.first()
+  if @is_skipping or not piece.is_report { return none }
+  :named(build) = build_of(piece.bytes) else return none
+  if position_of(@mappings, build) is none { build } else { none }
+}
+
+fn position_of(mappings: [Mapping], build: Str) -> Int? {
+  mappings.find_where(mapping => mapping.build == build)
+}
+
+fn unrestored(original: [u8], status: Status, build: Text?) -> Report {
+  Report { status, build, original, text: original }
+}
+
+// The part of the stream that an event accounts for.
+spec fn input_of(event: Event) -> [u8] {
+  match event {
+    :needs_input | :needs_mapping(_) => []
+    :text(line) => line
+    :report(report) => report.original
+  }
+}
