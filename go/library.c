@@ -1,0 +1,2 @@
+#include "lib/retrace_rt.c"
+#include "lib/retrace_try.c"
