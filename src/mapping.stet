@@ -18,7 +18,12 @@ pub data Entry {
   range: LineRange?,
   // The innermost inlined call comes first, and the method that holds the code comes last.
   origins: List<Origin>,
+  // The methods of the app that this code can call, if the table lists them.
+  callees: List<Text>? = none,
 } where origins.size > 0
+
+// The method that was compiled, and that other code calls.
+pub fn Entry.method(self) -> Str { @origins[@origins.size - 1].name }
 
 // The methods are listed by short name, which several of them may share.
 pub data Class { name: Text, methods: Map<Text, List<Entry>> }
@@ -82,13 +87,13 @@ fn Reader.read_class(edit self, name: Str, short_name: Str) {
 }
 
 fn Reader.read_method(edit self, description: Str, short_name: Str) {
-  if @classes.is_empty() { fail BadLine {} }
-  edit class = @classes.value_at(@classes.size - 1)
+  follows_same_name = @previous_method == short_name
+  edit class = @current_class()
   (range, origin) = parse_method(description, class.name) else fail BadLine {}
   edit entries = class.methods.get_or_insert(short_name, [])
 
   // The caller of inlined code repeats that code's range, and gives the one line of its call.
-  is_caller = @previous_method == short_name and range is not none and origin.lines is :fixed(_)
+  is_caller = follows_same_name and range is not none and origin.lines is :fixed(_)
   if is_caller and edit entries.last() is some(inlined) and inlined.range == range {
     inlined.origins.push(origin)
   } else {
@@ -106,10 +111,28 @@ fn Reader.read_comment(edit self, comment: Str) {
 }
 
 fn Reader.read_fact(edit self, fact: json.Node) {
-  if fact.at("id").as_text() == "sourceFile" {
-    if @classes.is_empty() { fail BadLine {} }
-    @source_files[@classes.value_at(@classes.size - 1).name] = fact.at("fileName").text()
+  match fact.at("id").as_text() else return {
+    "sourceFile" => {
+      name = copy @current_class().name
+      @source_files[name] = fact.at("fileName").text()
+    }
+    "calls" => {
+      methods = fact.at("methods").decode<List<Text>>()
+      edit entry = @current_entry()
+      entry.callees = (entry.callees.take() else []) + methods
+    }
+    else => {}
   }
+}
+
+fn Reader.current_class(self) -> edit Class fails BadLine {
+  if @classes.is_empty() { fail BadLine {} }
+  @classes.value_at(@classes.size - 1)
+}
+
+fn Reader.current_entry(self) -> edit Entry fails BadLine {
+  short_name = @previous_method else fail BadLine {}
+  @current_class().methods[short_name].last() else panic("the previous method has an entry")
 }
 
 // Reads `1:3:void post(int):40:42`, in which the numbers at either end are optional. A method

@@ -69,6 +69,21 @@ test "methods that only happen to share a range stay apart" {
   expect names_in(members) == [["com.bank.Ledger.post"], ["com.bank.Ledger.undo"]]
 }
 
+test "a list of calls belongs to the entry above it" {
+  members = """
+    1:1:void post() -> a
+    # \{"id":"calls","methods":["Money.check"]}
+    # \{"id":"calls","methods":["Money.round"]}
+    2:2:void post() -> a
+    3:3:void undo() -> a
+    # \{"id":"calls","methods":[]}
+    """
+  entries = entries_of(members)
+  expect entries[0].callees == ["Money.check", "Money.round"]
+  expect entries[1].callees is none
+  expect entries[2].callees is some([])
+}
+
 test "a bad line is refused by its number" {
   line = each(
     "com.bank.Other -> a:",
@@ -82,6 +97,7 @@ test "a bad line is refused by its number" {
     "  1:2:post() -> a",
     "  1:2:void post():x -> a",
     `# {"id":"sourceFile"}`,
+    `# {"id":"calls","methods":[]}`,
   )
   expect Mapping.parse("1.0", "com.bank.Ledger -> a:\n{line}\n") fails :bad_line(2)
 }

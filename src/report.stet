@@ -3,7 +3,7 @@
 import ./frame { Frame }
 import ./mapping { Mapping }
 import ./render { render }
-import ./resolve { readings_of }
+import ./resolve { resolve }
 
 pub type Build = named(Text) | missing | conflicting
 
@@ -38,11 +38,13 @@ fn restore_lines(lines: [[u8]], mapping: Mapping) -> List<List<u8>> {
     if Frame.parse(line) is none { result[i] == line }
   }
 
-  lines.map(line => restore_line(line, mapping))
-}
-
-fn restore_line(line: [u8], mapping: Mapping) -> List<u8> {
-  frame = Frame.parse(line) else return line
-  readings = readings_of(frame, mapping)
-  if readings.is_empty() { line } else { render(frame, readings, mapping).into_bytes() }
+  frames = lines.map(line => Frame.parse(line))
+  readings = resolve(frames, mapping)
+  List.filled_by(lines.size, i => {
+    if frames[i] is some(frame) and not readings[i].is_empty() {
+      render(frame, readings[i], mapping).into_bytes()
+    } else {
+      copy lines[i]
+    }
+  })
 }

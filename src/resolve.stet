@@ -2,6 +2,7 @@
 
 import ./frame { Frame }
 import ./mapping { Entry, LineNumber, Mapping, Origin }
+import ./narrow { narrow_stacks }
 
 // A method's name includes its class.
 pub data Call { name: Text, line: LineNumber? }
@@ -9,18 +10,36 @@ pub data Call { name: Text, line: LineNumber? }
 // One way to read a frame: its calls, with the innermost first.
 pub type Reading = List<Call>
 
-// A mapping leaves out the methods that kept their names, so those need only their class restored.
-// Returns no readings if the mapping doesn't have the frame's class.
-pub fn readings_of(frame: Frame, mapping: Mapping) -> List<Reading> {
-  class = mapping.classes.get(frame.class) else return []
-  entries = class.methods.get(frame.method)
-    else return [[Call { name: "{class.name}.{frame.method}", line: frame.line }]]
+// Takes the frame on each line of a report, or none for other text, and gives each line's readings.
+// A line has none unless it's a frame in one of the mapping's classes.
+pub fn resolve(frames: [Frame?], mapping: Mapping) -> List<List<Reading>> {
+  claim result.size == frames.size
 
-  distinct_readings(candidates(entries, frame.line), frame.line)
+  var possible = frames.map(line => if line is some(frame) { look_up(frame, mapping) } else { [] })
+  narrow_stacks(edit possible)
+
+  List.filled_by(frames.size, i => {
+    frame = frames[i] else return []
+    if possible[i].is_empty() { return with_class_restored(frame, mapping) }
+    distinct_readings(possible[i], frame.line)
+  })
+}
+
+fn look_up(frame: Frame, mapping: Mapping) -> List<read Entry> {
+  from mapping
+
+  class = mapping.classes.get(frame.class) else return []
+  candidates(class.methods.get(frame.method) else return [], frame.line)
+}
+
+// A mapping leaves out the methods that kept their names and their lines.
+fn with_class_restored(frame: Frame, mapping: Mapping) -> List<Reading> {
+  class = mapping.classes.get(frame.class) else return []
+  [[Call { name: "{class.name}.{frame.method}", line: frame.line }]]
 }
 
 // Picks, among the entries that share a short name, those that a frame with this line can be in.
-pub fn candidates(entries: [Entry], line: LineNumber?) -> List<read Entry> {
+fn candidates(entries: [Entry], line: LineNumber?) -> List<read Entry> {
   claim every entry in result { entries.has(entry) }
   claim result.is_empty() == entries.is_empty()
 

@@ -17,7 +17,7 @@ const ledger = """
 // Writes each reading as "Inner.method:line < Outer.method:line".
 fn read(text: Str) -> List<Text> {
   frame = Frame.parse(text) else panic("not a frame")
-  readings_of(frame, Mapping.parse("1.0", ledger)).map(calls => calls.map(describe).join(" < "))
+  resolve([frame], Mapping.parse("1.0", ledger))[0].map(calls => calls.map(describe).join(" < "))
 }
 
 fn describe(call: Call) -> Text {
@@ -55,3 +55,55 @@ test "a method with no range gets the lines that no range holds" {
 
 expect read("at a.toString(S:9)") == ["Ledger.toString:9"]
 expect read("at java.lang.Thread.run(Thread.java:9)").is_empty()
+
+// Each short name is ambiguous without a line, apart from `m` and `<clinit>`.
+const screen = """
+  App -> a:
+      void main() -> m
+      # \{"id":"calls","methods":["App.pay","App.check"]}
+      1:1:void pay() -> x
+      # \{"id":"calls","methods":["App.post"]}
+      2:2:void cancel(int) -> x
+      # \{"id":"calls","methods":["App.undo","App.check"]}
+      1:1:void round() -> y
+      1:1:void post():7 -> y
+      2:2:void undo(int) -> y
+      3:3:void check(long) -> y
+      1:1:void listed() -> z
+      # \{"id":"calls","methods":[]}
+      2:2:void unlisted(int) -> z
+      void <clinit>() -> <clinit>
+  """
+
+// Returns the compiled methods that each line can be in.
+fn methods_of(lines: [Str]) -> List<Text> {
+  frames = lines.map(line => Frame.parse(line))
+  resolve(frames, Mapping.parse("1.0", screen)).map(readings => {
+    readings.map(calls => calls[calls.size - 1].name.trim_prefix("App.")).join("|")
+  })
+}
+
+test "a caller narrows its callee, and a callee its caller" {
+  expect methods_of(["at a.y()", "at a.x(:1)"]) == ["post", "pay"]
+  expect methods_of(["at a.y(:2)", "at a.x()"]) == ["undo", "cancel"]
+}
+
+test "narrowing carries along the stack" {
+  expect methods_of(["at a.y()", "at a.x()", "at a.m()"]) == ["post", "pay", "main"]
+}
+
+test "all that remain possible are kept" {
+  expect methods_of(["at a.y()", "at a.x(:2)"]) == ["undo|check", "cancel"]
+  expect methods_of(["at a.y()", "at a.z()"]) == ["post|undo|check", "unlisted"]
+  expect methods_of(["at a.<clinit>()", "at a.z()"]) == ["<clinit>", "listed|unlisted"]
+}
+
+test "frames with something between them aren't neighbors" {
+  between = each("... 3 more", "at java.lang.reflect.Method.invoke(Native Method)")
+  expect methods_of(["at a.y()", between, "at a.x(:1)"]) == ["post|undo|check", "", "pay"]
+}
+
+test "frames that contradict each other aren't narrowed, but other stacks still are" {
+  lines: List<Str> = ["at a.y(:2)", "at a.x()", "at a.m()", "", "at a.y()", "at a.m()"]
+  expect methods_of(lines) == ["undo", "pay|cancel", "main", "", "check", "main"]
+}
