@@ -13,6 +13,9 @@ pub type SourceLines = unchanged | fixed(LineNumber) | shifted(by: Int) | unknow
 // A method of the source. Its name includes its class, as in "com.bank.Ledger.post".
 pub data Origin { name: Text, lines: SourceLines }
 
+// A line of an outline, and the line of the calling method that it stands for.
+pub data OutlinedLine { in_outline: LineNumber, in_caller: LineNumber }
+
 // A stretch of compiled code. An entry with no range stands for a whole method.
 pub data Entry {
   range: LineRange?,
@@ -20,6 +23,10 @@ pub data Entry {
   origins: List<Origin>,
   // The methods of the app that this code can call, if the table lists them.
   callees: List<Text>? = none,
+  // An outline is a method that the compiler made of code that several methods had in common.
+  is_outline: Bool = false,
+  // If this code calls an outline, these lead back to the code that the outline replaced.
+  outlined_lines: List<OutlinedLine> = [],
 } where origins.size > 0
 
 // The method that was compiled, and that other code calls.
@@ -97,7 +104,9 @@ fn Reader.read_method(edit self, description: Str, short_name: Str) {
   if is_caller and edit entries.last() is some(inlined) and inlined.range == range {
     inlined.origins.push(origin)
   } else {
-    entries.push(Entry { range, origins: [origin] })
+    // R8 marks only the first range of an outline.
+    is_outline = entries.last() is some(last) and last.is_outline and last.method() == origin.name
+    entries.push(Entry { range, origins: [origin], is_outline })
   }
 
   @previous_method = short_name
@@ -120,6 +129,13 @@ fn Reader.read_fact(edit self, fact: json.Node) {
       methods = fact.at("methods").decode<List<Text>>()
       edit entry = @current_entry()
       entry.callees = (entry.callees.take() else []) + methods
+    }
+    "com.android.tools.r8.outline" => @current_entry().is_outline = true
+    "com.android.tools.r8.outlineCallsite" => {
+      for key, in_caller in fact.at("positions").decode<Map<Text, LineNumber>>() {
+        in_outline = parse_line_number(key) else fail BadLine {}
+        @current_entry().outlined_lines.push(OutlinedLine { in_outline, in_caller })
+      }
     }
     else => {}
   }

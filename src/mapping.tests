@@ -98,6 +98,7 @@ test "a bad line is refused by its number" {
     "  1:2:void post():x -> a",
     `# {"id":"sourceFile"}`,
     `# {"id":"calls","methods":[]}`,
+    `# {"id":"com.android.tools.r8.outline"}`,
   )
   expect Mapping.parse("1.0", "com.bank.Ledger -> a:\n{line}\n") fails :bad_line(2)
 }

@@ -156,8 +156,11 @@ fn callable_from(callees: Candidates, callers: Candidates) -> Candidates {
   callees.filter(callee => is_called_implicitly(callee) or methods.has(callee.method()))
 }
 
-// Any code that touches a class may set off its initializer.
-fn is_called_implicitly(entry: Entry) -> Bool { entry.method().ends_with(".<clinit>") }
+// A list of calls needn't have these. The compiler adds calls of outlines, and any code that
+// touches a class may set off its initializer.
+fn is_called_implicitly(entry: Entry) -> Bool {
+  entry.is_outline or entry.method().ends_with(".<clinit>")
+}
 
 // Narrowing adds no candidate, and never takes away a line's last one.
 pub spec fn is_part(kept: [read Entry], all: [read Entry]) -> Bool {

@@ -15,21 +15,28 @@ pub type Reading = List<Call>
 pub fn resolve(frames: [Frame?], mapping: Mapping) -> List<List<Reading>> {
   claim result.size == frames.size
 
-  var possible = frames.map(line => if line is some(frame) { look_up(frame, mapping) } else { [] })
+  var possible = frames.map(line => {
+    frame = line else return []
+    candidates(entries_of(frame, mapping), frame.line)
+  })
+
   narrow_stacks(edit possible)
 
   List.filled_by(frames.size, i => {
     frame = frames[i] else return []
     if possible[i].is_empty() { return with_class_restored(frame, mapping) }
-    distinct_readings(possible[i], frame.line)
+
+    outline_line = if i > 0 { line_in_outline(frames[i - 1], possible[i - 1]) } else { none }
+    distinct(possible[i].flat_map(entry => readings_of(entry, frame, outline_line, mapping)))
   })
 }
 
-fn look_up(frame: Frame, mapping: Mapping) -> List<read Entry> {
+// The entries that have the frame's short names.
+fn entries_of(frame: Frame, mapping: Mapping) -> [Entry] {
   from mapping
 
   class = mapping.classes.get(frame.class) else return []
-  candidates(class.methods.get(frame.method) else return [], frame.line)
+  class.methods.get(frame.method) else []
 }
 
 // A mapping leaves out the methods that kept their names and their lines.
@@ -74,11 +81,35 @@ fn covers(entry: Entry, line: LineNumber) -> Bool {
   entry.range is some(range) and range.first <= line <= range.last
 }
 
-// Overloads, and the ranges of one method, often read the same. Each reading is given once.
-fn distinct_readings(entries: [read Entry], line: LineNumber?) -> List<Reading> {
-  claim every entry in entries { result.has(reading_of(entry, line)) }
+fn line_in_outline(frame: Frame?, possible: [read Entry]) -> LineNumber? {
+  if possible.is_empty() or not possible.all(entry => entry.is_outline) { return none }
+  frame?.line
+}
 
-  Set.of(entries.map(entry => reading_of(entry, line))).keys()
+// An entry has one reading, unless it calls an outline. It then stands for all the code that the
+// outline replaced, and only the outline's own frame can tell which part was running.
+fn readings_of(
+  entry: Entry,
+  frame: Frame,
+  outline_line: LineNumber?,
+  mapping: Mapping,
+) -> List<Reading> {
+  if entry.outlined_lines.is_empty() or not (frame.line is some(line) and covers(entry, line)) {
+    return [reading_of(entry, frame.line)]
+  }
+
+  matching = entry.outlined_lines.filter(outlined => outline_line == outlined.in_outline)
+  (if matching.is_empty() { entry.outlined_lines } else { matching }).flat_map(outlined => {
+    replaced = candidates(entries_of(frame, mapping), outlined.in_caller)
+    replaced.map(code => reading_of(code, outlined.in_caller))
+  })
+}
+
+// Overloads, and the ranges of one method, often read the same.
+fn distinct(readings: [Reading]) -> List<Reading> {
+  claim every reading in readings { result.has(reading) }
+
+  Set.of(readings).keys()
 }
 
 fn reading_of(entry: Entry, line: LineNumber?) -> Reading {

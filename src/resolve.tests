@@ -107,3 +107,31 @@ test "frames that contradict each other aren't narrowed, but other stacks still 
   lines: List<Str> = ["at a.y(:2)", "at a.x()", "at a.m()", "", "at a.y()", "at a.m()"]
   expect methods_of(lines) == ["undo", "pay|cancel", "main", "", "check", "main"]
 }
+
+const outlined = """
+  App$$ExternalSyntheticOutline0 -> b:
+      1:1:int m():0:0 -> a
+      # \{"id":"com.android.tools.r8.outline"}
+      2:3:int m():1:2 -> a
+  App -> a:
+      4:4:int pay():98:98 -> x
+      5:5:int Money.check():7:7 -> x
+      5:5:int pay():100 -> x
+      27:27:int pay():0:0 -> x
+      # \{"id":"com.android.tools.r8.outlineCallsite","positions":\{"1":4,"2":5}}
+  """
+
+fn read_call_of(callee: Str) -> List<Text> {
+  frames = [Frame.parse(callee), Frame.parse("at a.x(:27)")]
+  resolve(frames, Mapping.parse("1.0", outlined))[1].map(calls => calls.map(describe).join(" < "))
+}
+
+test "an outline's line tells which code of its caller was running" {
+  expect read_call_of("at b.a(:1)") == ["App.pay:98"]
+  expect read_call_of("at b.a(:2)") == ["Money.check:7 < App.pay:100"]
+}
+
+test "without that line, all the code that the outline replaced is possible" {
+  callee = each("at b.a()", "at b.a(:3)", "at a.x(:1)", "at java.util.List.get(:1)", "text")
+  expect read_call_of(callee) == ["App.pay:98", "Money.check:7 < App.pay:100"]
+}
