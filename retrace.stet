@@ -4,7 +4,7 @@
 // lacks a build's mapping, it waits for the host to supply it or skip it.
 
 import ./src/mapping { InvalidMapping, Mapping }
-import ./src/report { build_of, restore }
+import ./src/report { Restored, build_of, restore }
 import ./src/splitter { Splitter }
 
 pub type Event =
@@ -25,6 +25,11 @@ pub data Report {
   original: List<u8>,
   // This equals the original unless the status is `restored`.
   text: List<u8>,
+  // Similar crashes share a key. Only a restored report has one, since short names mean something
+  // else in each build.
+  key: Text? = none,
+  // The readable name of the exception, whose line in the text keeps the short one.
+  exception: Text? = none,
 }
 
 // The stream isn't waiting for the mapping of that build.
@@ -76,10 +81,11 @@ export fn Restorer.next(edit self) -> Event {
     if report.status == :restored {
       any mapping in old @mappings {
         build_of(report.original) == :named(mapping.build)
-          and report.text == restore(report.original, mapping)
+          and report.text == restore(report.original, mapping).text
+          and report.key == restore(report.original, mapping).summary.key
       }
     } else {
-      report.text == report.original
+      report.text == report.original and report.key is none
     }
   }
 
@@ -93,9 +99,16 @@ export fn Restorer.next(edit self) -> Event {
     :conflicting => unrestored(piece.bytes, :builds_conflict, none)
     :named(build) => if position_of(@mappings, build) is some(at) {
       mapping = @mappings.remove(at)
-      text = restore(piece.bytes, mapping)
+      Restored { text, summary } = restore(piece.bytes, mapping)
       @mappings.push(mapping)
-      Report { status: :restored, build, original: piece.bytes, text }
+      Report {
+        status: :restored,
+        build,
+        original: piece.bytes,
+        text,
+        key: summary.key,
+        exception: summary.exception,
+      }
     } else {
       unrestored(piece.bytes, :mapping_skipped, build)
     }

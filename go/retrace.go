@@ -74,6 +74,10 @@ type Event struct {
 	// Only a Report has the rest.
 	Status   Status
 	Original string
+	// Key is shared by similar crashes, in any build. It's empty unless the report was restored.
+	Key string
+	// Exception is the readable name of what was thrown, if that was found.
+	Exception string
 }
 
 // Restorer works through one stream at a time, and keeps mappings from one stream to the next.
@@ -226,6 +230,8 @@ func copyEvent(from *C.retrace_Event) Event {
 		event.Build = copyOptional(report.build)
 		event.Status = statuses[report.status]
 		event.Original = copyList(report.original)
+		event.Key = copyOptional(report.key)
+		event.Exception = copyOptional(report.exception)
 	}
 	return event
 }

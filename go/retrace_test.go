@@ -53,7 +53,10 @@ func TestEveryKindOfEventReachesGo(t *testing.T) {
 	expectNext(t, r, Event{Kind: Line, Text: "\xff\x00\n"})
 	expectNext(t, r, Event{Kind: NeedsMapping, Build: "1"})
 	expectError(t, r.Supply("1", tableOf("1")), nil)
-	expectNext(t, r, Event{Kind: Report, Status: Restored, Build: "1", Text: restoredIn("1"), Original: crashIn("1")})
+	expectNext(t, r, Event{
+		Kind: Report, Status: Restored, Build: "1", Text: restoredIn("1"), Original: crashIn("1"),
+		Key: "cb64b7043c9f40dcb8e743e1a697b08c",
+	})
 	expectError(t, r.Skip("2"), nil)
 	expectNext(t, r, Event{Kind: Report, Status: MappingSkipped, Build: "2", Text: crashIn("2"), Original: crashIn("2")})
 	expectNext(t, r, Event{Kind: Report, Status: BuildMissing, Text: noBuild, Original: noBuild})

@@ -1,6 +1,7 @@
 // Restores one whole report.
 
 import ./frame { Frame }
+import ./grouping { ResolvedLine, Summary, summarize }
 import ./mapping { Mapping }
 import ./render { render }
 import ./resolve { resolve }
@@ -25,26 +26,47 @@ pub fn build_of(report: [u8]) -> Build {
 
 fn build_on(line: [u8]) -> [u8]? { (try line.strip_prefix("Build:")).trim() }
 
-pub fn restore(report: [u8], mapping: Mapping) -> List<u8> {
+pub data Restored { text: List<u8>, summary: Summary }
+
+pub fn restore(report: [u8], mapping: Mapping) -> Restored {
   proved require build_of(report) is :named(build) and build == mapping.build
 
-  restore_lines(report.split_inclusive('\n'), mapping).flat_map(line => line)
+  // The text has one part for each line, in order, and only a frame's part differs from its line.
+  claim any parts: List<List<u8>> {
+    result.text == parts.flat_map(part => part)
+      and keeps_other_text(report.split_inclusive('\n'), parts)
+  }
+
+  lines = resolve_lines(report.split_inclusive('\n'), mapping)
+  parts = lines.map(line => restore_line(line, mapping))
+  prove keeps_other_text(report.split_inclusive('\n'), parts)
+  Restored { text: parts.flat_map(part => part), summary: summarize(lines, mapping) }
 }
 
-// Returns the text that takes the place of each line.
-fn restore_lines(lines: [[u8]], mapping: Mapping) -> List<List<u8>> {
+spec fn keeps_other_text(lines: [[u8]], parts: [List<u8>]) -> Bool {
+  parts.size == lines.size
+    and every i, line in lines { Frame.parse(line) is not none or parts[i] == line }
+}
+
+fn resolve_lines(lines: [[u8]], mapping: Mapping) -> List<ResolvedLine> {
   claim result.size == lines.size
   claim every i, line in lines {
-    if Frame.parse(line) is none { result[i] == line }
+    result[i].bytes == line and result[i].frame == Frame.parse(line)
   }
 
   frames = lines.map(line => Frame.parse(line))
-  readings = resolve(frames, mapping)
-  List.filled_by(lines.size, i => {
-    if frames[i] is some(frame) and not readings[i].is_empty() {
-      render(frame, readings[i], mapping).into_bytes()
-    } else {
-      copy lines[i]
-    }
-  })
+  var resolved = List<ResolvedLine>()
+  for i, readings in take resolve(frames, mapping) {
+    resolved.push(ResolvedLine { bytes: lines[i], frame: frames[i], readings })
+  }
+
+  resolved
+}
+
+fn restore_line(line: ResolvedLine, mapping: Mapping) -> List<u8> {
+  if line.frame is some(frame) and not line.readings.is_empty() {
+    render(frame, line.readings, mapping).into_bytes()
+  } else {
+    line.bytes
+  }
 }

@@ -10,7 +10,7 @@ const bank = """
 
 fn restored(body: [u8]) -> List<u8> {
   header = "Build: 1.0\n"
-  text = restore(concat([header, body]), Mapping.parse("1.0", bank))
+  text = restore(concat([header, body]), Mapping.parse("1.0", bank)).text
   text.strip_prefix(header) else panic("the header changed")
 }
 

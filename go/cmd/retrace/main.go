@@ -39,7 +39,8 @@ func run(folder string, input io.Reader, output, log io.Writer) error {
 	return restorer.Run(input, load, func(event retrace.Event) error {
 		_, err := io.WriteString(output, event.Text)
 		if err == nil && event.Kind == retrace.Report {
-			_, err = fmt.Fprintf(log, "%s: build=%q\n", event.Status, event.Build)
+			_, err = fmt.Fprintf(log, "%s: build=%q key=%q exception=%q\n",
+				event.Status, event.Build, event.Key, event.Exception)
 		}
 		return err
 	})

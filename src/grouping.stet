@@ -1,0 +1,125 @@
+// Sums a crash up in a key that similar crashes share, whichever build they come from.
+
+import codec
+import json { Json }
+import sha256
+
+import ./frame { Frame }
+import ./mapping { Mapping }
+import ./resolve { Reading }
+
+// Calls further down than this say how the user got there, more than what went wrong.
+const calls_in_key = 5
+
+// These mark the methods that the compiler adds, whose names change from build to build.
+const synthetic_marks: List<Text> = [
+  "$$ExternalSynthetic", "$$InternalSynthetic", "$$Lambda$", "$r8$lambda$", "-$$Nest$",
+]
+
+pub data ResolvedLine { bytes: [u8], frame: Frame?, readings: List<Reading> }
+
+pub data Summary { key: Text, exception: Text? }
+
+// The exception that was thrown, or one that caused it. Keys are made from this type's JSON, so a
+// change to it regroups every stored crash.
+data Thrown is Json { exception: Text?, calls: List<Text> }
+
+type Section { exception: Text? = none, frames: List<read ResolvedLine> = [] }
+
+pub fn summarize(lines: [ResolvedLine], mapping: Mapping) -> Summary {
+  chain = sections_of(lines, mapping).map(section => {
+    Thrown { exception: section.exception, calls: top_calls(section.frames) }
+  })
+
+  digest = sha256.sha256(json.encode(chain))
+  Summary { key: codec.hex(digest[..16]), exception: chain[0].exception }
+}
+
+// Finds the report's first stack and its causes. That leaves out suppressed exceptions and the
+// stacks of other threads, which differ between occurrences of one crash.
+fn sections_of(lines: [ResolvedLine], mapping: Mapping) -> List<Section> {
+  claim result.size > 0
+
+  var sections: List<Section> = [Section {}], is_in_stack = true
+  for line in lines {
+    edit section = sections[sections.size - 1]
+    if line.frame is not none {
+      if is_in_stack { section.frames.push(line) }
+    } else if line.bytes.strip_prefix("Caused by: ") is some(cause) {
+      sections.push(Section { exception: exception_in(cause, mapping) })
+      is_in_stack = true
+    } else if not section.frames.is_empty() or is_elision(line.bytes) {
+      is_in_stack = false
+    } else if sections.size == 1 and not is_named_as_exception(section.exception else "") {
+      section.exception = exception_in(without_thread(line.bytes), mapping) else section.exception
+    }
+  }
+
+  sections
+}
+
+// A header such as "id: 7" may happen to be a class's short name, so the search for the exception
+// goes on until it meets a name that leaves no doubt.
+fn is_named_as_exception(class: Str) -> Bool {
+  class.ends_with("Exception") or class.ends_with("Error")
+}
+
+// Java ends a cause's stack with a line such as "... 3 more", which may be all that it has.
+fn is_elision(line: [u8]) -> Bool {
+  line.trim().starts_with("... ") and line.trim().ends_with(" more")
+}
+
+fn without_thread(line: [u8]) -> [u8] {
+  rest = line.strip_prefix(`Exception in thread "`) else return line
+  rest.cut_bytes(`" `).1 else line
+}
+
+// Reads the class from "a.b: message". Any class outside the mapping has to look like
+// "java.lang.Error", so that a header such as "Device: Pixel" or "os.name: Linux" isn't taken for
+// one.
+fn exception_in(line: [u8], mapping: Mapping) -> Text? {
+  name = try line.cut(':').0.trim().utf8()
+  if mapping.classes.get(name) is some(class) { return class.name }
+
+  simple_name = try name.cut_last('.').1
+  if simple_name.get(0) is some('A'..='Z') and not name.has(' ') { name } else { none }
+}
+
+// The platform's frames vary with its version, so they count only in a stack with none of the
+// app's.
+fn top_calls(frames: [read ResolvedLine]) -> List<Text> {
+  var calls = List<Text>()
+  for line in frames {
+    if calls.size >= calls_in_key { break }
+    calls.append(call_names(line.readings))
+  }
+
+  if calls.is_empty() {
+    for line in frames {
+      if line.readings.is_empty() and line.frame is some(frame) {
+        calls.push("{frame.class}.{frame.method}")
+      }
+    }
+  }
+
+  calls.truncate(calls_in_key)
+  calls
+}
+
+// An inlined call counts like any other. An ambiguous frame counts once, for all its readings.
+fn call_names(readings: [Reading]) -> List<Text> {
+  var choices = readings.map(reading => {
+    reading
+      .map(call => call.name)
+      .filter(name => not synthetic_marks.any(mark => name.contains(mark)))
+  })
+
+  choices.sort()
+  choices.dedup()
+
+  match choices {
+    [] => []
+    [names] => names
+    else => [choices.map(names => names.join(" ")).join("|")]
+  }
+}
