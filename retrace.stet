@@ -3,6 +3,9 @@
 // The host pushes bytes in and calls `next` for what's ready. The library reads no files: when it
 // lacks a build's mapping, it waits for the host to supply it or skip it.
 
+// A panic would cost the host its stream, so no input may cause one.
+must only panic explicitly
+
 import ./src/mapping { InvalidMapping, Mapping }
 import ./src/report { Restored, build_of, restore }
 import ./src/splitter { Splitter }
@@ -87,6 +90,11 @@ export fn Restorer.next(edit self) -> Event {
     } else {
       report.text == report.original and report.key is none
     }
+  }
+
+  // A report that names its build only goes out unrestored if the host skipped it.
+  claim if result is :report(report) and build_of(report.original) is :named(build) {
+    report.build == build and (report.status == :restored or old @is_skipping) and not @is_skipping
   }
 
   if @awaited_build() is some(build) { return :needs_mapping(build) }

@@ -8,7 +8,7 @@ pub type LineNumber = u32
 pub data LineRange { first: LineNumber, last: LineNumber } where first <= last
 
 // How the line number in a frame leads to a line of source.
-pub type SourceLines = unchanged | fixed(LineNumber) | shifted(by: Int) | unknown
+pub type SourceLines = unchanged | fixed(LineNumber) | span(LineRange) | unknown
 
 // A method of the source. Its name includes its class, as in "com.bank.Ledger.post".
 pub data Origin { name: Text, lines: SourceLines }
@@ -148,7 +148,9 @@ fn Reader.current_class(self) -> edit Class fails BadLine {
 
 fn Reader.current_entry(self) -> edit Entry fails BadLine {
   short_name = @previous_method else fail BadLine {}
-  @current_class().methods[short_name].last() else panic("the previous method has an entry")
+  edit entries =
+    @current_class().methods.get(short_name) else panic("the previous method is listed")
+  entries.last() else panic("the previous method has an entry")
 }
 
 // Reads `1:3:void post(int):40:42`, in which the numbers at either end are optional. A method
@@ -159,7 +161,7 @@ fn parse_method(description: Str, class_name: Str) -> (LineRange?, Origin)? {
   name = try declaration.cut(' ').1
   if name.is_empty() { return none }
 
-  lines = try parse_source_lines(try tail.cut(')').1, range)
+  lines = try parse_source_lines(try tail.cut(')').1)
   (range, Origin { name: if name.has('.') { name } else { "{class_name}.{name}" }, lines })
 }
 
@@ -173,18 +175,19 @@ fn parse_range(head: Str) -> (LineRange?, Str)? {
   (LineRange { first, last }, rest)
 }
 
-fn parse_source_lines(text: Str, range: LineRange?) -> SourceLines? {
+fn parse_source_lines(text: Str) -> SourceLines? {
   if text.is_empty() { return :unchanged }
   (first_text, last_text) = (try text.strip_prefix(":")).cut(':')
   first = try parse_line_number(first_text)
   last = try parse_line_number(last_text else first_text)
 
-  if first == last { return :fixed(first) }
-  if range is some(compiled) and Int(compiled.last) - compiled.first == Int(last) - first {
-    return :shifted(Int(first) - compiled.first)
+  if first < last {
+    :span(LineRange { first, last })
+  } else if first == last {
+    :fixed(first)
+  } else {
+    :unknown
   }
-
-  :unknown
 }
 
 pub fn parse_line_number(text: Str) -> LineNumber? { u32.of(try text.to_u64()) }

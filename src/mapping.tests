@@ -26,7 +26,9 @@ test "a table gives its classes, methods and source files" {
   expect mapping.classes["a.b"].methods["a"] == [
     Entry {
       range: LineRange { first: 1, last: 3 },
-      origins: [Origin { name: "com.bank.Ledger.post", lines: :shifted(39) }],
+      origins: [
+        Origin { name: "com.bank.Ledger.post", lines: :span(LineRange { first: 40, last: 42 }) },
+      ],
     },
   ]
 }
@@ -37,10 +39,10 @@ test "each way of giving source lines is read" {
     ("1:3:void post()", :unchanged),
     ("1:3:void post():40", :fixed(40)),
     ("1:3:void post():40:40", :fixed(40)),
-    ("11:13:void post():1:3", :shifted(-10)),
-    ("1:3:void post():40:49", :unknown),
+    ("11:13:void post():1:3", :span(LineRange { first: 1, last: 3 })),
+    ("1:3:void post():40:49", :span(LineRange { first: 40, last: 49 })),
     ("1:3:void post():42:40", :unknown),
-    ("void post():40:42", :unknown),
+    ("void post():40:42", :span(LineRange { first: 40, last: 42 })),
   )
   expect entries_of("  {method} -> a")[0].origins[0].lines == lines
 }

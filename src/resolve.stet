@@ -2,7 +2,7 @@
 
 import ./frame { Frame }
 import ./mapping { Entry, LineNumber, Mapping, Origin }
-import ./narrow { narrow_stacks }
+import ./narrow { is_possible, narrow_stacks }
 
 // A method's name includes its class.
 pub data Call { name: Text, line: LineNumber? }
@@ -13,13 +13,24 @@ pub type Reading = List<Call>
 // Takes the frame on each line of a report, or none for other text, and gives each line's readings.
 // A line has none unless it's a frame in one of the mapping's classes.
 pub fn resolve(frames: [Frame?], mapping: Mapping) -> List<List<Reading>> {
+  spec by_line = frames.map(frame => candidates_of(frame, mapping))
+
   claim result.size == frames.size
 
-  var possible = frames.map(line => {
-    frame = line else return []
-    candidates(entries_of(frame, mapping), frame.line)
-  })
+  // Whichever entries the app was really in, their calls are among the readings.
+  claim every truth: List<Entry> {
+    if is_possible(truth, by_line) {
+      every i in 0..frames.size {
+        if frames[i] is some(frame)
+            and not by_line[i].is_empty()
+            and truth[i].outlined_lines.is_empty() {
+          result[i].has(reading_of(truth[i], frame.line))
+        }
+      }
+    }
+  }
 
+  var possible = frames.map(frame => candidates_of(frame, mapping))
   narrow_stacks(edit possible)
 
   List.filled_by(frames.size, i => {
@@ -29,6 +40,13 @@ pub fn resolve(frames: [Frame?], mapping: Mapping) -> List<List<Reading>> {
     outline_line = if i > 0 { line_in_outline(frames[i - 1], possible[i - 1]) } else { none }
     distinct(possible[i].flat_map(entry => readings_of(entry, frame, outline_line, mapping)))
   })
+}
+
+fn candidates_of(line: Frame?, mapping: Mapping) -> List<read Entry> {
+  from mapping
+
+  frame = line else return []
+  candidates(entries_of(frame, mapping), frame.line)
 }
 
 // The entries that have the frame's short names.
@@ -126,7 +144,12 @@ fn source_line(entry: Entry, origin: Origin, frame_line: LineNumber?) -> LineNum
   match origin.lines {
     :unchanged => line
     :fixed(number) => number
-    :shifted(distance) => u32(line + distance)
+    :span(source) => {
+      // The lines only pair up if both ranges are the same length.
+      compiled = try entry.range
+      if source.last - source.first != compiled.last - compiled.first { return none }
+      source.first + (line - compiled.first)
+    }
     :unknown => none
   }
 }

@@ -12,6 +12,7 @@ const ledger = """
       void audit(int) -> c
       1:5:void deposit() -> d
       5:9:void withdraw(int) -> d
+      void settle():40:42 -> e
   """
 
 // Writes each reading as "Inner.method:line < Outer.method:line".
@@ -36,6 +37,7 @@ test "inlined calls are expanded" {
 
 test "a line that the mapping can't place isn't made up" {
   expect read("at a.a(S:8)") == ["Ledger.post"]
+  expect read("at a.e(S:1)") == ["Ledger.settle"]
 }
 
 test "without a line that fits, every reading is given once" {
