@@ -6,3 +6,4 @@ stet build --lib c retrace.stet -o go/lib
 cd go
 go vet ./...
 go test -race -count=1 ./...
+go test -count=1 .  # The large inputs are left out of the run above, where they would be slow.
