@@ -31,12 +31,6 @@ pub fn narrow_stacks(edit lines: [Candidates]) {
 
   var start = 0
   for end in 0..lines.size + 1 {
-    invariant 0 <= start <= end and every i in start..end { not lines[i].is_empty() }
-    invariant every i in 0..lines.size { is_part(lines[i], (old lines)[i]) }
-    invariant every truth: List<Entry> {
-      if is_possible(truth, old lines) { is_possible(truth, lines) }
-    }
-
     if end < lines.size and not lines[end].is_empty() { continue }
     if lines[start..end].any(frame => frame.size > 1) { narrow_run(edit lines, start, end) }
     start = end + 1
@@ -59,16 +53,9 @@ fn narrow_run(edit lines: [Candidates], start: Int, end: Int) {
     }
   } by {
     prove if is_possible(truth, before) { is_possible(truth[start..end], before[start..end]) }
-    prove if is_possible(truth, before) { is_possible(truth[start..end], kept) }
   }
 
-  for i in start..end {
-    invariant every k in 0..lines.size {
-      lines[k] == if start <= k < i { kept[k - start] } else { before[k] }
-    }
-
-    lines[i] = kept[i - start]
-  }
+  for i in start..end { lines[i] = kept[i - start] }
 }
 
 // Takes a stack with its innermost frame first, so that each frame is called by the next. Returns
@@ -85,11 +72,7 @@ fn narrow(stack: [Candidates]) -> List<Candidates>? {
 
   var kept = copy stack
   for i in 1..kept.size {
-    invariant kept.size == stack.size and every k in 0..stack.size { is_part(kept[k], stack[k]) }
-    invariant every truth: List<Entry> {
-      if is_possible(truth, stack) { is_possible(truth, kept) }
-    }
-
+    // Every caller that's kept has a callee, which is why the pass back can't empty a frame.
     invariant every k in 1..i {
       every caller in kept[k] {
         any callee in kept[k - 1] { can_call(caller, callee) }

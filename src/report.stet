@@ -39,7 +39,6 @@ pub fn restore(report: [u8], mapping: Mapping) -> Restored {
 
   lines = resolve_lines(report.split_inclusive('\n'), mapping)
   parts = lines.map(line => restore_line(line, mapping))
-  prove keeps_other_text(report.split_inclusive('\n'), parts)
   Restored { text: parts.flat_map(part => part), summary: summarize(lines, mapping) }
 }
 

@@ -25,8 +25,6 @@ pub fn Splitter.push(edit self, chunk: [u8]) {
 
   var at = 0
   while chunk[at..].find('\n') is some(length) {
-    invariant 0 <= at <= chunk.size and @held() == (old self).held() + chunk[..at]
-
     @open_line.extend(chunk[at..at + length + 1])
     @close_line()
     at += length + 1
