@@ -6,7 +6,8 @@
    and has a `Build:` line, which the backend can add if the app doesn't.
 2. **What may a neighboring frame rule out?** Only what the mapping shows to be impossible, since
    a likely guess would sometimes hide the true name. R8's file says little about who calls whom,
-   so a build can add lists of calls to it. Without them, few frames are narrowed.
+   so a build can add lists of calls to it. Nothing here makes those lists, and without them only
+   calls of outlines are narrowed.
 3. **Should an exception's short name be restored in the text?** Its line isn't a frame, and the
    spec says that such text passes through unchanged. So it stays, and the readable name is given
    beside the text.
@@ -17,5 +18,41 @@
 3. Text that isn't a recognized frame comes out unchanged and in order.
 4. A pause loses nothing, repeats nothing and lets nothing overtake the waiting report.
 5. What comes out doesn't depend on how the stream was cut into chunks.
-6. The same crash gets the same key in every build, whatever its short names and line numbers.
+6. A crash that reads the same gets the same key, whatever its build, short names and line numbers.
 7. No report and no mapping, however damaged, crashes the backend.
+
+## Other rules
+Reports
+- A marker counts at the end of any line, so a report that's cut off mid-line doesn't swallow the next.
+- A report with no end marker ends at the next report, or with the stream.
+- `Build:` has to start its line, anywhere in the report. A name that's empty or isn't UTF-8 is missing.
+- A report with no build, or two different ones, passes through unchanged, with a status that says so.
+- A frame outside any report passes through unchanged.
+- A frame has to be alone on its line. One with a log's prefix, or text after it, isn't recognized.
+
+Mappings
+- A mapping is refused if it has a bad line, a class's short name twice, or no classes. The pause goes on.
+- A mapping is only taken for the build that the stream is waiting for.
+- A skip covers one report, and the next report of that build asks again.
+- An entry that repeats the short name and range of the one above, and gives one source line, is its
+  inlined caller. Any other is an alternative to it.
+- Of R8's comments, only `sourceFile`, `outline` and `outlineCallsite` are used. So `rewriteFrame`
+  removes no frame, and the compiler's own methods stay in the text.
+
+Frames
+- A line picks the entries whose range holds it, or else those with no range, or else all of that name.
+- A source line that the mapping can't give is left out.
+- A method that its class's mapping lacks keeps its name and line. A frame of an unmapped class stays as it is.
+- The file is the mapping's, or else the frame's if that's named after the class, or else `Class.java`.
+- Frames are neighbors only on consecutive lines, and only if the mapping has both methods.
+- If a run of neighbors contradicts the lists of calls, none of that run is narrowed by them.
+- Any code can call an outline or a class's initializer, whatever its list says.
+
+Keys
+- Only a restored report has a key, which is 32 hex digits.
+- A key covers the first stack and each unindented `Caused by:`, by exception class and top five calls.
+- Messages, lines, suppressed exceptions, later threads and the compiler's own methods don't count.
+- Frames of unmapped classes count only in a stack that has no others.
+- An ambiguous frame counts as the set of its readings, so it doesn't group with any one of them.
+- The exception is the first class named before the frames that ends in `Exception` or `Error`, or
+  else the last class named there.

@@ -71,6 +71,7 @@ export fn Restorer.finish(edit self) {
   @splitter.finish()
 }
 
+// Hands out what comes next in the stream, or says what the host has to provide first.
 export fn Restorer.next(edit self) -> Event {
   // What's handed out is the front of what was held, and the rest stays held.
   claim (old @splitter).held() == input_of(result) + @splitter.held()
