@@ -87,10 +87,10 @@ Proved, for all input:
   Which lines are recognized is only tested.
 - An entry whose range holds a frame's line is a candidate, and with no line, every entry of that
   name is. Neighbors never take away a frame's last candidate. If a choice of candidates fits the
-  lists of calls throughout the report, its names are all among the readings. Calls of outlines, and
-  printing the readings, are only tested.
-- No index or sum in the library's own code can fail. Two lookups in the mapping reader are checked
-  at run time. If one failed, Go would get an error and the Restorer would close.
+  lists of calls throughout the report, its names are all among the readings. Looking up a short
+  name, following a call of an outline and printing the readings are only tested.
+- The library's own code can't panic, except by running out of memory or at two lookups in the
+  mapping reader, which are checked at run time. Go would then get an error, and the Restorer would close.
 
 Only tested: reading mappings, source lines and file names, grouping keys, that impossible readings
 are dropped, that chunk sizes make no difference, and the Go package. Streams and narrowing are
