@@ -1,27 +1,26 @@
 # Notes
 
 ## Open questions about the spec
-1. **What do reports and mappings look like?** The spec gives no formats. Frames are Java's, and a
-   mapping is the mapping.txt that R8 or ProGuard writes. A report stands between two marker lines
-   and has a `Build:` line, which the backend can add if the app doesn't.
-2. **What may a neighboring frame rule out?** Only what the mapping shows to be impossible, since
-   a likely guess would sometimes hide the true name. R8's file says little about who calls whom,
-   so a build can add lists of calls to it. Nothing here makes those lists, and without them only
-   calls of outlines are narrowed.
-3. **Should an exception's short name be restored in the text?** Its line isn't a frame, and the
-   spec says that such text passes through unchanged. So it stays, and the readable name is given
-   beside the text.
+None.
 
 ## Rules that must always hold
 1. A report is only ever decoded with its own build's mapping.
-2. When several names remain possible, all of them are shown.
-3. Text that isn't a recognized frame comes out unchanged and in order.
+2. When several names remain possible, all of them are shown. A neighboring frame rules out only what
+   the mapping shows to be impossible.
+3. Text that isn't a recognized frame comes out unchanged and in order. That includes an exception's
+   line, whose readable name is given beside the text.
 4. A pause loses nothing, repeats nothing and lets nothing overtake the waiting report.
 5. What comes out doesn't depend on how the stream was cut into chunks.
 6. A crash that reads the same gets the same key, whatever its build, short names and line numbers.
 7. No report and no mapping, however damaged, crashes the backend.
 
 ## Other rules
+Formats
+- Frames are Java's, and a mapping is the mapping.txt that R8 or ProGuard writes.
+- A report stands between two markers and has a `Build:` line, which the backend can add if the app doesn't.
+- A build may add lists of calls to its mapping. Nothing here makes them, and without them only calls
+  of outlines are narrowed.
+
 Reports
 - A marker counts at the end of any line, so a report that's cut off mid-line doesn't swallow the next.
 - A report with no end marker ends at the next report, or with the stream.
