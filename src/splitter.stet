@@ -12,6 +12,11 @@ pub type Splitter {
   open_report: List<u8> = [],
   open_line: List<u8> = [],
 }
+  // A report has nothing from before its begin marker.
+  claim every piece in @ready.items() {
+    not piece.is_report or piece.bytes.starts_with(begin_marker)
+  }
+  claim @open_report.is_empty() or @open_report.starts_with(begin_marker)
 
 pub fn Splitter.new() -> Splitter { Splitter {} }
 

@@ -58,3 +58,49 @@ test "outside text and an end marker aren't part of the report that begins on th
   expect run("upload 7: {whole.trim_end()}{whole}", table_of).events
     == [:text(copy "upload 7: ".bytes), :report(alone(whole.trim_end())), :report(alone(whole))]
 }
+
+type BuildNumber = Int where 1 <= it <= 3
+type CutSize = Int where 0 <= it <= 24
+type Line = begins | ends | build(BuildNumber) | exception | cause | frame | other(List<u8>)
+type Ending = line_break | cr_lf | spaces | nothing | cut_after(CutSize)
+
+fn stream_of(lines: [(Line, Ending)]) -> List<u8> {
+  lines.flat_map(((line, ending)) => {
+    bytes = match line {
+      :begins => concat([begin.trim_end()])
+      :ends => concat([end.trim_end()])
+      :build(build) => concat(["Build: {build}"])
+      :exception => concat(["a.b: 120.00 short"])
+      :cause => concat(["Caused by: a.b: 120 €"])
+      :frame => concat([post.trim_end()])
+      :other(other) => other
+    }
+
+    match ending {
+      :line_break => concat([bytes, "\n"])
+      :cr_lf => concat([bytes, "\r\n"])
+      :spaces => concat([bytes, " \r"])
+      :nothing => bytes
+      :cut_after(size) => copy bytes.first_items(size)
+    }
+  })
+}
+
+// Each of the two has to come out as it does in a stream of its own.
+fn expect_kept_apart(earlier: [u8], later: [u8]) {
+  expect run(concat([earlier, later]), table_of).events
+    == run(earlier, table_of).events + run(later, table_of).events
+}
+
+test "nothing crosses a begin marker" (earlier: List<(Line, Ending)>, later: List<(Line, Ending)>) {
+  expect_kept_apart(stream_of(earlier), whole)
+  expect_kept_apart(stream_of(earlier), concat([begin, stream_of(later)]))
+}
+
+test "an upload may break off at any byte" {
+  upload = "upload 7: {begin}Build: 1\na.b: 120 €\n{post}Caused by: a.b\n{post}{end}".replace(
+    "\n",
+    each("\n", "\r\n"),
+  )
+  for size in 0..=upload.size { expect_kept_apart(upload.bytes[..size], whole) }
+}
