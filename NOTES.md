@@ -4,7 +4,7 @@
 None.
 
 ## Rules that must always hold
-1. A report is only ever decoded with its own build's mapping.
+1. No part of a report is ever decoded with any mapping but its own build's.
 2. When several names remain possible, all of them are shown. A neighboring frame rules out only what
    the mapping shows to be impossible.
 3. Text that isn't a recognized frame comes out unchanged and in order. That includes an exception's
@@ -13,6 +13,8 @@ None.
 5. What comes out doesn't depend on how the stream was cut into chunks.
 6. A crash that reads the same gets the same key, whatever its build, short names and line numbers.
 7. No report and no mapping, however damaged, crashes the backend.
+8. A whole report comes out with the same text, status, exception and key, whatever came before it in
+   the stream and wherever that was cut off.
 
 ## Other rules
 Formats
@@ -22,7 +24,9 @@ Formats
   of outlines are narrowed.
 
 Reports
-- A marker counts at the end of any line, so a report that's cut off mid-line doesn't swallow the next.
+- A marker counts at the end of any line, and a report begins at the first byte of its begin marker.
+- What stands before a begin marker is read just as if the stream had ended there. So it's the open
+  report's last line, or a line from outside any report, and may itself end in either marker.
 - A report with no end marker ends at the next report, or with the stream.
 - `Build:` has to start its line, anywhere in the report. A name that's empty or isn't UTF-8 is missing.
 - A report with no build, or two different ones, passes through unchanged, with a status that says so.

@@ -57,15 +57,19 @@ pub fn Splitter.pop(edit self) -> Piece? {
 fn Splitter.close_line(edit self) {
   claim @held() == (old self).held() and @open_line.is_empty()
 
-  line = replace(edit @open_line, [])
-  begins = has_marker(line, begin_marker)
-  if begins { @close_report() }
+  var line = replace(edit @open_line, [])
+  markers = split_off_begin_markers(edit line)
 
-  if begins or not @open_report.is_empty() {
+  if not @open_report.is_empty() {
     @open_report.extend(line)
-    if has_marker(line, end_marker) { @close_report() }
-  } else {
+    if find_marker(line, end_marker) is not none { @close_report() }
+  } else if not line.is_empty() {
     @ready.push_back(Piece { is_report: false, bytes: line })
+  }
+
+  for marker in take markers {
+    @close_report()
+    @open_report = marker
   }
 }
 
@@ -76,6 +80,22 @@ fn Splitter.close_report(edit self) {
   @ready.push_back(Piece { is_report: true, bytes: replace(edit @open_report, []) })
 }
 
+// What stands before a begin marker is the last line of an earlier upload. If that one broke off
+// just after its own begin marker, the line has several.
+fn split_off_begin_markers(edit line: List<u8>) -> List<List<u8>> {
+  claim old line == line + result.flat_map(marker => marker)
+  claim every marker in result { marker.starts_with(begin_marker) }
+
+  var markers = Deque<List<u8>>()
+  while find_marker(line, begin_marker) is some(at) {
+    invariant old line == line + markers.items().flat_map(marker => marker)
+
+    markers.push_front(line.split_off(at))
+  }
+
+  markers.into_list()
+}
+
 // A marker may follow other text. If a report is cut off in the middle of a line, the next one's
 // marker lands on that line, and missing it would give the next one's frames the wrong build.
-fn has_marker(line: [u8], marker: Str) -> Bool { line.trim_end().ends_with(marker) }
+fn find_marker(line: [u8], marker: Str) -> Int? { line.trim_end().strip_suffix(marker)?.size }

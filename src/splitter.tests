@@ -29,7 +29,17 @@ test "a report with no end stops at the next one, or with the stream" {
 }
 
 test "a report that's cut off within a line doesn't swallow the next" {
-  expect split("{begin}x\nat a.b(Sou{begin}y\n") == ["[{begin}x\n]", "[at a.b(Sou{begin}y\n]"]
+  expect split("{begin}x\nat a.b(Sou{begin}y\n") == ["[{begin}x\nat a.b(Sou]", "[{begin}y\n]"]
+}
+
+test "an upload that breaks off just after its begin marker is a report of its own" {
+  marker = begin.trim_end()
+  expect split(" {marker}{marker}\r{begin}") == [" ", "[{marker}]", "[{marker}\r]", "[{begin}]"]
+}
+
+test "a marker with text after it isn't one" {
+  quoted = "{begin.trim_end()} came next"
+  expect split("{quoted}\n{quoted}{begin}") == ["{quoted}\n", quoted, "[{begin}]"]
 }
 
 test "markers may end in CR LF" {

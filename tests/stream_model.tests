@@ -4,15 +4,19 @@ import ../retrace { Restorer }
 
 // The host has no mapping for `lost`.
 type Build = alpha | beta | gamma | lost
-type Line = begin | begin_after_cut | end | build(Build) | frame | other(List<u8>)
+type Line = begin(Leftover) | end | build(Build) | frame | other(List<u8>)
+
+// What an upload that broke off left on the line of the next begin marker.
+type Leftover = nothing | half_frame | frame
 
 // The host pushes this many bytes, and then takes this many events.
 data Turn { bytes: u8, events: Int where 0 <= it <= 3 }
 
 fn bytes_of(line: Line) -> List<u8> {
   match line {
-    :begin => concat(["=== crash report ===\n"])
-    :begin_after_cut => concat(["\tat a.a(Sou=== crash report ===\n"])
+    :begin(:nothing) => concat(["=== crash report ===\n"])
+    :begin(:half_frame) => concat(["\tat a.a(Sou=== crash report ===\n"])
+    :begin(:frame) => concat(["\tat a.a(:1)=== crash report ===\n"])
     :end => concat(["=== end of report ===\r\n"])
     :build(build) => concat(["Build: {build.name}\n"])
     :frame => concat(["\tat a.a(:1)\n"])
@@ -20,14 +24,14 @@ fn bytes_of(line: Line) -> List<u8> {
   }
 }
 
-// The builds that are named in the report that has this line, if it's in one.
+// The builds that are named in the report that has this line's start, if it's in one.
 fn builds_around(lines: [Line], at: Size) -> Set<Build> {
-  start = lines[..at].find_last_where(line => line is :begin | :begin_after_cut | :end)
+  start = lines[..at].find_last_where(line => line is :begin(_) | :end)
   if start is none or start is some(i) and lines[i] is :end { return Set() }
 
   var builds = Set<Build>()
   for line in lines[(start else 0) + 1..] {
-    if line is :begin | :begin_after_cut | :end { break }
+    if line is :begin(_) | :end { break }
     if line is :build(build) { builds.add(build) }
   }
 
@@ -37,8 +41,9 @@ fn builds_around(lines: [Line], at: Size) -> Set<Build> {
 fn expected_output(lines: [Line]) -> List<u8> {
   var output = List<u8>()
   for at, line in lines {
-    if line is :frame and builds_around(lines, at).keys() is [build] and build != :lost {
-      output.extend("\tat {build.name}.App.run(App.java:10)\n")
+    has_frame = line is :frame | :begin(:frame)
+    if has_frame and builds_around(lines, at).keys() is [build] and build != :lost {
+      output.extend(bytes_of(line).replace("a.a(:1)", "{build.name}.App.run(App.java:10)"))
     } else {
       output.extend(bytes_of(line))
     }
@@ -82,6 +87,6 @@ test "any lines come out as the model says" (lines: List<Line>, turns: List<Turn
 
 // Random lines seldom make several good reports, which it takes to fill the cache.
 test "whole reports come out as the model says" (reports: List<(Build, Line)>, turns: List<Turn>) {
-  lines = reports.flat_map(((build, last)) => [Line.begin, :build(build), :frame, last])
+  lines = reports.flat_map(((build, last)) => [Line.begin(:nothing), :build(build), :frame, last])
   expect actual_output(lines, turns) == expected_output(lines)
 }
