@@ -59,6 +59,14 @@ test "outside text and an end marker aren't part of the report that begins on th
     == [:text(copy "upload 7: ".bytes), :report(alone(whole.trim_end())), :report(alone(whole))]
 }
 
+test "a build's name with no line break after it isn't trusted" {
+  cut = "{begin}java.lang.Error\n{post}Build: 1"
+  unchanged = Report { status: :build_missing, build: none, original: cut.bytes, text: cut.bytes }
+  outcome = run(cut + whole + cut, table_of)
+  expect outcome.asked == ["2"]
+  expect outcome.events == [:report(unchanged), :report(alone(whole)), :report(unchanged)]
+}
+
 type BuildNumber = Int where 1 <= it <= 3
 type CutSize = Int where 0 <= it <= 24
 type Line = begins | ends | build(BuildNumber) | exception | cause | frame | other(List<u8>)
