@@ -18,6 +18,11 @@ pub fn build_of(report: [u8]) -> Build {
       and every line in lines { build_on(line) is none or build_on(line) == build.bytes }
   }
 
+  // A name is only trusted if every line that gives it arrived whole.
+  claim if result is :named(_) {
+    every line in lines { not line.starts_with("Build:") or line.ends_with("\n") }
+  }
+
   names = report.split_inclusive('\n').filter_map(line => build_on(line))
   first = names.first() else return :missing
   if names.any(name => name != first) { return :conflicting }

@@ -112,3 +112,15 @@ test "an upload may break off at any byte" {
   )
   for size in 0..=upload.size { expect_kept_apart(upload.bytes[..size], whole) }
 }
+
+test "no cut gives a report another build" (number: u32, is_build_last: Bool) {
+  stack = "java.lang.Error\n{post}"
+  header = "Build: 1{number}\r\n"
+  upload = begin + (if is_build_last { stack + header } else { header + stack }) + end
+  for size in 0..=upload.size {
+    cut = upload[..size]
+    own: List<Text> = if cut.contains(header) { ["1{number}"] } else { [] }
+    expect run(cut, table_of).asked == own
+    expect run(cut + whole, table_of).asked == own + ["2"]
+  }
+}
