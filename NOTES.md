@@ -29,6 +29,7 @@ Reports
   report's last line, or a line from outside any report, and may itself end in either marker.
 - A report with no end marker ends at the next report, or with the stream.
 - `Build:` has to start its line, anywhere in the report. A name that's empty or isn't UTF-8 is missing.
+- A `Build:` line with no line break after it has an empty name, so it conflicts with an earlier name.
 - A report with no build, or two different ones, passes through unchanged, with a status that says so.
 - A frame outside any report passes through unchanged.
 - A frame has to be alone on its line. One with a log's prefix, or text after it, isn't recognized.

@@ -29,7 +29,11 @@ pub fn build_of(report: [u8]) -> Build {
   if first.utf8() is some(name) and not name.is_empty() { :named(name) } else { :missing }
 }
 
-fn build_on(line: [u8]) -> [u8]? { (try line.strip_prefix("Build:")).trim() }
+// A line with no line break may have lost part of its name, and what's left may be another build's.
+fn build_on(line: [u8]) -> [u8]? {
+  name = try line.strip_prefix("Build:")
+  if line.ends_with("\n") { name.trim() } else { "".bytes }
+}
 
 pub data Restored { text: List<u8>, summary: Summary }
 

@@ -7,7 +7,7 @@ type Build = alpha | beta | gamma | lost
 type Line = begin(Leftover) | end | build(Build) | frame | other(List<u8>)
 
 // What an upload that broke off left on the line of the next begin marker.
-type Leftover = nothing | half_frame | frame
+type Leftover = nothing | half_frame | frame | build(Build)
 
 // The host pushes this many bytes, and then takes this many events.
 data Turn { bytes: u8, events: Int where 0 <= it <= 3 }
@@ -17,6 +17,7 @@ fn bytes_of(line: Line) -> List<u8> {
     :begin(:nothing) => concat(["=== crash report ===\n"])
     :begin(:half_frame) => concat(["\tat a.a(Sou=== crash report ===\n"])
     :begin(:frame) => concat(["\tat a.a(:1)=== crash report ===\n"])
+    :begin(:build(build)) => concat(["Build: {build.name}=== crash report ===\n"])
     :end => concat(["=== end of report ===\r\n"])
     :build(build) => concat(["Build: {build.name}\n"])
     :frame => concat(["\tat a.a(:1)\n"])
@@ -24,15 +25,17 @@ fn bytes_of(line: Line) -> List<u8> {
   }
 }
 
-// The builds that are named in the report that has this line's start, if it's in one.
-fn builds_around(lines: [Line], at: Size) -> Set<Build> {
+// The builds that are named in the report that has this line's start, if it's in one. A name that
+// was cut off is empty.
+fn builds_around(lines: [Line], at: Size) -> Set<Text> {
   start = lines[..at].find_last_where(line => line is :begin(_) | :end)
   if start is none or start is some(i) and lines[i] is :end { return Set() }
 
-  var builds = Set<Build>()
+  var builds = Set<Text>()
   for line in lines[(start else 0) + 1..] {
+    if line is :begin(:build(_)) { builds.add("") }
     if line is :begin(_) | :end { break }
-    if line is :build(build) { builds.add(build) }
+    if line is :build(build) { builds.add(build.name) }
   }
 
   builds
@@ -42,8 +45,8 @@ fn expected_output(lines: [Line]) -> List<u8> {
   var output = List<u8>()
   for at, line in lines {
     has_frame = line is :frame | :begin(:frame)
-    if has_frame and builds_around(lines, at).keys() is [build] and build != :lost {
-      output.extend(bytes_of(line).replace("a.a(:1)", "{build.name}.App.run(App.java:10)"))
+    if has_frame and builds_around(lines, at).keys() is [build] and build is not "lost" | "" {
+      output.extend(bytes_of(line).replace("a.a(:1)", "{build}.App.run(App.java:10)"))
     } else {
       output.extend(bytes_of(line))
     }
