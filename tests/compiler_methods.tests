@@ -1,0 +1,53 @@
+// The methods that a compiler adds stay in a report's text, and out of its key.
+
+import ../retrace { Report }
+import ./host { begin, end, run }
+
+const mark = `# {"id":"com.android.tools.r8.synthesized"}`
+
+const third_table = """
+  com.bank.Ledger -> a.a:
+      1:3:void post(long):40:42 -> a
+      1:1:void access$000(long):12:12 -> b
+      1:1:void post(java.lang.Object):0:0 -> c
+        {mark}
+      1:1:void accessAccount():80:80 -> d
+  com.bank.Job -> a.m:
+      1:1:void a.m.run():0:0 -> run
+        {mark}
+      2:2:void com.bank.Ledger.post(long):41:41 -> run
+      2:2:void a.m.run():0 -> run
+  """
+const fourth_table = third_table.replace("access$000", "access$100").replace("a.m", "a.q")
+
+const post = "\tat a.a.a(SourceFile:2)\n"
+const key_of_post = "b8414361578170498d56d5275f6a7b5f"
+
+fn crash(frames: Str, contents: Str) -> Report {
+  run("{begin}Build: 1\njava.lang.Error\n{frames}{end}", _ => contents).report(0)
+}
+
+test "an accessor's number doesn't split a key" {
+  expect crash(post, third_table).key == key_of_post
+
+  (contents, accessor) = each((third_table, "access$000"), (fourth_table, "access$100"))
+  report = crash("{post}\tat a.a.b(SourceFile:1)\n", contents)
+  expect report.key == key_of_post
+  expect report.text.contains("at com.bank.Ledger.{accessor}(Ledger.java:12)")
+}
+
+test "a marked method's name doesn't split a key, and what was inlined into it counts" {
+  report = crash("\tat a.m.run(SourceFile:2)\n", third_table)
+  expect report.key == key_of_post
+  expect report.text.contains("at com.bank.Ledger.post(Ledger.java:41)\n\tat a.m.run(m.java:0)")
+  expect crash("\tat a.q.run(SourceFile:2)\n", fourth_table).key == key_of_post
+}
+
+test "a marked method's overload counts" {
+  expect crash("{post}\tat a.a.c(SourceFile:1)\n", third_table).key == key_of_post
+}
+
+test "a method that only starts like an accessor counts" {
+  expect crash("{post}\tat a.a.d(SourceFile:1)\n", third_table).key
+    == "8cabfda96de17346c988b782b9011f7b"
+}
