@@ -12,9 +12,11 @@ None.
 4. A pause loses nothing, repeats nothing and lets nothing overtake the waiting report.
 5. What comes out doesn't depend on how the stream was cut into chunks.
 6. A crash that reads the same gets the same key, whatever its build, short names and line numbers.
+   The one exception is a method that only some builds mark as synthesized.
 7. No report and no mapping, however damaged, crashes the backend.
 8. A whole report comes out with the same text, status, exception and key, whatever came before it in
    the stream and wherever that was cut off.
+9. Keys are stored, so a whole report's key changes only where the owner asks for that.
 
 ## Other rules
 Formats
@@ -40,8 +42,11 @@ Mappings
 - A skip covers one report, and the next report of that build asks again.
 - An entry that repeats the short name and range of the one above, and gives one source line, is its
   inlined caller. Any other is an alternative to it.
-- Of R8's comments, only `sourceFile`, `outline` and `outlineCallsite` are used. So `rewriteFrame`
-  removes no frame, and the compiler's own methods stay in the text.
+- Of R8's comments, only `sourceFile`, `outline`, `outlineCallsite` and `synthesized` are used. So
+  `rewriteFrame` removes no frame, and the compiler's own methods stay in the text.
+- A `synthesized` mark belongs to the method on the line above, not counting comments and blank lines.
+  In that class's part of the mapping, it covers each line with the same method, return type and
+  parameters. It doesn't cover calls that were inlined into the method. Anywhere else, it's ignored.
 
 Frames
 - A line picks the entries whose range holds it, or else those with no range, or else all of that name.
@@ -56,7 +61,12 @@ Keys
 - Only a restored report has a key, which is 32 hex digits.
 - A key covers the first stack and each unindented `Caused by:`, by exception class and top five calls.
 - Messages, lines, suppressed exceptions, later threads and the compiler's own methods don't count.
-- Frames of unmapped classes count only in a stack that has no others.
+- The compiler's own methods use up none of the five calls. They are the marked ones, accessors
+  (`access$` and then only digits), and any whose class or name has `$$ExternalSynthetic`,
+  `$$InternalSynthetic`, `$$Lambda$`, `$r8$lambda$` or `-$$Nest$`.
+- If readings of a frame have the same names, a call counts unless it's marked in them all. A reading
+  that a marked and an unmarked method share is shown once.
+- Frames of unmapped classes count only in a stack where no other call does. Then all but accessors count.
 - An ambiguous frame counts as the set of its readings, so it doesn't group with any one of them.
 - The exception is the first class named before the frames that ends in `Exception` or `Error`, or
   else the last class named there.

@@ -6,7 +6,7 @@ import sha256
 
 import ./frame { Frame }
 import ./mapping { Mapping }
-import ./resolve { Reading }
+import ./resolve { Call, Reading }
 
 // Calls further down than this say how the user got there, more than what went wrong.
 const calls_in_key = 5
@@ -96,7 +96,7 @@ fn top_calls(frames: [read ResolvedLine]) -> List<Text> {
 
   if calls.is_empty() {
     for line in frames {
-      if line.readings.is_empty() and line.frame is some(frame) {
+      if line.readings.is_empty() and line.frame is some(frame) and not is_accessor(frame.method) {
         calls.push("{frame.class}.{frame.method}")
       }
     }
@@ -109,9 +109,7 @@ fn top_calls(frames: [read ResolvedLine]) -> List<Text> {
 // An inlined call counts like any other. An ambiguous frame counts once, for all its readings.
 fn call_names(readings: [Reading]) -> List<Text> {
   var choices = readings.map(reading => {
-    reading
-      .map(call => call.name)
-      .filter(name => not synthetic_marks.any(mark => name.contains(mark)))
+    reading.filter_map(call => if is_added_by_compiler(call) { none } else { copy call.name })
   })
 
   choices.sort()
@@ -122,4 +120,16 @@ fn call_names(readings: [Reading]) -> List<Text> {
     [names] => names
     else => [choices.map(names => names.join(" ")).join("|")]
   }
+}
+
+fn is_added_by_compiler(call: Call) -> Bool {
+  call.is_synthesized
+    or synthetic_marks.any(mark => call.name.contains(mark))
+    or call.name.cut_last('.').1 is some(method) and is_accessor(method)
+}
+
+// javac numbers the methods by which a nested class reaches private members, as in "access$000".
+fn is_accessor(method: Str) -> Bool {
+  number = method.strip_prefix("access$") else return false
+  not number.is_empty() and number.bytes.all(byte => byte.is_digit())
 }

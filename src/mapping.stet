@@ -11,7 +11,12 @@ pub data LineRange { first: LineNumber, last: LineNumber } where first <= last
 pub type SourceLines = unchanged | fixed(LineNumber) | span(LineRange) | unknown
 
 // A method of the source. Its name includes its class, as in "com.bank.Ledger.post".
-pub data Origin { name: Text, lines: SourceLines }
+pub data Origin {
+  name: Text,
+  lines: SourceLines,
+  // The table marks this method as one that the compiler made.
+  is_synthesized: Bool = false,
+}
 
 // A line of an outline, and the line of the calling method that it stands for.
 pub data OutlinedLine { in_outline: LineNumber, in_caller: LineNumber }
@@ -57,19 +62,31 @@ pub fn Mapping.parse(build: Str, contents: [u8]) -> Mapping fails InvalidMapping
   }
 
   if reader.classes.is_empty() { fail :no_classes }
+  reader.close_class()
   Mapping { build, classes: reader.classes, source_files: reader.source_files }
 }
 
 type BadLine {}
+
+// With its name, this tells a method from all others.
+data Signature { return_type: Str, parameters: Str }
+
+// A line that gave a method, and where its origin is kept in its class.
+data MethodLine { signature: Signature, short_name: Str, entry_at: Int, origin_at: Int }
 
 type Reader {
   classes: Map<Text, Class> = Map(),
   source_files: Map<Text, Text> = Map(),
   // The short name of the method on the line above, not counting comments.
   previous_method: Text? = none,
+  // These two are about the current class alone.
+  method_lines: List<MethodLine> = [],
+  synthesized: Set<(Text, Signature)> = Set(),
 }
 
 fn Reader.read_line(edit self, line: Str) {
+  from line
+
   text = line.trim_prefix("\u{feff}").trim()
   if text.is_empty() { return }
   if text.strip_prefix("#") is some(comment) { return @read_comment(comment.trim()) }
@@ -89,14 +106,30 @@ fn Reader.read_line(edit self, line: Str) {
 fn Reader.read_class(edit self, name: Str, short_name: Str) {
   // A short name that comes twice is a sign of two builds' tables in one file.
   if short_name.is_empty() or @classes.has(short_name) { fail BadLine {} }
+  @close_class()
   @classes[short_name] = Class { name, methods: Map() }
   @previous_method = none
 }
 
+// A mark also covers its method's earlier lines, so marks are applied once their class has ended.
+fn Reader.close_class(edit self) {
+  if not @synthesized.is_empty() {
+    synthesized = replace(edit @synthesized, Set())
+    for line in copy @method_lines {
+      edit origin = @origin_on(line) else panic("a method's line has an origin")
+      origin.is_synthesized = synthesized.has((origin.name, line.signature))
+    }
+  }
+
+  @method_lines.clear()
+}
+
 fn Reader.read_method(edit self, description: Str, short_name: Str) {
+  from description, short_name
+
   follows_same_name = @previous_method == short_name
   edit class = @current_class()
-  (range, origin) = parse_method(description, class.name) else fail BadLine {}
+  (range, origin, signature) = parse_method(description, class.name) else fail BadLine {}
   edit entries = class.methods.get_or_insert(short_name, [])
 
   // The caller of inlined code repeats that code's range, and gives the one line of its call.
@@ -109,6 +142,9 @@ fn Reader.read_method(edit self, description: Str, short_name: Str) {
     entries.push(Entry { range, origins: [origin], is_outline })
   }
 
+  entry_at = entries.size - 1
+  origin_at = entries[entry_at].origins.size - 1
+  @method_lines.push(MethodLine { signature, short_name, entry_at, origin_at })
   @previous_method = short_name
 }
 
@@ -129,6 +165,12 @@ fn Reader.read_fact(edit self, fact: json.Node) {
       methods = fact.at("methods").decode<List<Text>>()
       edit entry = @current_entry()
       entry.callees = (entry.callees.take() else []) + methods
+    }
+    "com.android.tools.r8.synthesized" => {
+      if @previous_method is not none and @method_lines.last() is some(line) {
+        name = copy @current_entry().method()
+        @synthesized.add((name, line.signature))
+      }
     }
     "com.android.tools.r8.outline" => @current_entry().is_outline = true
     "com.android.tools.r8.outlineCallsite" => {
@@ -153,16 +195,27 @@ fn Reader.current_entry(self) -> edit Entry fails BadLine {
   entries.last() else panic("the previous method has an entry")
 }
 
+fn Reader.origin_on(self, line: MethodLine) -> edit Origin? {
+  if @classes.is_empty() { return none }
+  edit entries = try @classes.value_at(@classes.size - 1).methods.get(line.short_name)
+  edit entry = try entries.get(line.entry_at)
+  entry.origins.get(line.origin_at)
+}
+
 // Reads `1:3:void post(int):40:42`, in which the numbers at either end are optional. A method
 // that came from another class has that class in its name.
-fn parse_method(description: Str, class_name: Str) -> (LineRange?, Origin)? {
+fn parse_method(description: Str, class_name: Str) -> (LineRange?, Origin, Signature)? {
+  from description
+
   (head, some(tail)) = description.cut_last('(') else return none
   (range, declaration) = try parse_range(head)
-  name = try declaration.cut(' ').1
+  (return_type, some(name)) = declaration.cut(' ') else return none
   if name.is_empty() { return none }
 
-  lines = try parse_source_lines(try tail.cut(')').1)
-  (range, Origin { name: if name.has('.') { name } else { "{class_name}.{name}" }, lines })
+  (parameters, some(numbers)) = tail.cut(')') else return none
+  lines = try parse_source_lines(numbers)
+  origin = Origin { name: if name.has('.') { name } else { "{class_name}.{name}" }, lines }
+  (range, origin, Signature { return_type, parameters })
 }
 
 // Returns the range that the text starts with, if it has one, and the rest of the text.

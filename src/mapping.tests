@@ -86,6 +86,39 @@ test "a list of calls belongs to the entry above it" {
   expect entries[2].callees is some([])
 }
 
+const mark = `# {"id":"com.android.tools.r8.synthesized"}`
+
+fn marks_in(members: Str) -> List<List<Bool>> {
+  entries_of(members).map(entry => entry.origins.map(origin => origin.is_synthesized))
+}
+
+test "a mark covers each line of its method, and no overload or inlined call" {
+  members = """
+    1:1:void post(int):5 -> a
+    2:2:void check():7 -> a
+    2:2:void post(int):6 -> a
+    # Other comments don't count.
+    {mark}
+    3:3:void com.bank.Ledger.post(int):5 -> a
+    3:3:void undo():9 -> a
+    4:4:void post(long):5 -> a
+    5:5:int post(int):5 -> a
+    """
+  expect marks_in(members) == [[true], [false, true], [true, false], [false], [false]]
+}
+
+test "a mark under a class or a field, or in another class, changes nothing" {
+  members = each(
+    "{mark}\nvoid post() -> a",
+    "void post() -> a\nint count -> a\n{mark}",
+    "void post() -> a\nJob -> b:\n{mark}",
+    "void post() -> a\nJob -> b:\nvoid com.bank.Ledger.post() -> a\n{mark}",
+  )
+  expect marks_in(members) == [[false]]
+}
+
+expect Mapping.parse("1.0", "{mark}\nJob -> b:").classes.size == 1
+
 test "a bad line is refused by its number" {
   line = each(
     "com.bank.Other -> a:",

@@ -5,7 +5,7 @@ import ./mapping { Entry, LineNumber, Mapping, Origin }
 import ./narrow { is_possible, narrow_stacks }
 
 // A method's name includes its class.
-pub data Call { name: Text, line: LineNumber? }
+pub data Call { name: Text, line: LineNumber?, is_synthesized: Bool = false }
 
 // One way to read a frame: its calls, with the innermost first.
 pub type Reading = List<Call>
@@ -24,7 +24,7 @@ pub fn resolve(frames: [Frame?], mapping: Mapping) -> List<List<Reading>> {
         if frames[i] is some(frame)
             and not by_line[i].is_empty()
             and truth[i].outlined_lines.is_empty() {
-          result[i].has(reading_of(truth[i], frame.line))
+          shows(result[i], reading_of(truth[i], frame.line))
         }
       }
     }
@@ -40,6 +40,15 @@ pub fn resolve(frames: [Frame?], mapping: Mapping) -> List<List<Reading>> {
     outline_line = if i > 0 { line_in_outline(frames[i - 1], possible[i - 1]) } else { none }
     distinct(possible[i].flat_map(entry => readings_of(entry, frame, outline_line, mapping)))
   })
+}
+
+// Whether one of the readings has just these names and lines.
+spec fn shows(readings: [Reading], calls: [Call]) -> Bool {
+  any reading in readings { reads_the_same(reading, calls) }
+}
+
+spec fn reads_the_same(a: [Call], b: [Call]) -> Bool {
+  a.size == b.size and every i in 0..a.size { a[i].name == b[i].name and a[i].line == b[i].line }
 }
 
 fn candidates_of(line: Frame?, mapping: Mapping) -> List<read Entry> {
@@ -125,16 +134,48 @@ fn readings_of(
 
 // Overloads, and the ranges of one method, often read the same.
 fn distinct(readings: [Reading]) -> List<Reading> {
-  claim every reading in readings { result.has(reading) }
+  claim every reading in readings { shows(result, reading) }
 
-  Set.of(readings).keys()
+  has_marks = readings.any(reading => reading.any(call => call.is_synthesized))
+  if has_marks { Set.of(with_agreed_marks(readings)).keys() } else { Set.of(readings).keys() }
 }
+
+// Among readings with the same names, a call is the compiler's only if it's marked in them all.
+// Their lines are ignored, or a line number could change a key.
+fn with_agreed_marks(readings: [Reading]) -> List<Reading> {
+  claim result.size == readings.size
+  claim every i, reading in readings { reads_the_same(result[i], reading) }
+
+  var unmarked = Map<List<Text>, Set<Int>>()
+  for done, reading in readings {
+    invariant every earlier in readings[..done] { unmarked.has(names_in(earlier)) }
+
+    edit positions = unmarked.get_or_insert(names_in(reading), Set())
+    for at, call in reading {
+      if not call.is_synthesized { positions.add(at) }
+    }
+  }
+
+  readings.map(reading => {
+    positions = unmarked[names_in(reading)]
+    List.filled_by(reading.size, at => Call {
+      ..reading[at],
+      is_synthesized: not positions.has(at),
+    })
+  })
+}
+
+fn names_in(reading: Reading) -> List<Text> { reading.map(call => call.name) }
 
 fn reading_of(entry: Entry, line: LineNumber?) -> Reading {
   claim result.size == entry.origins.size
   claim every i, origin in entry.origins { result[i].name == origin.name }
 
-  entry.origins.map(origin => Call { name: origin.name, line: source_line(entry, origin, line) })
+  entry.origins.map(origin => Call {
+    name: origin.name,
+    line: source_line(entry, origin, line),
+    is_synthesized: origin.is_synthesized,
+  })
 }
 
 fn source_line(entry: Entry, origin: Origin, frame_line: LineNumber?) -> LineNumber? {

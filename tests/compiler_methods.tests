@@ -51,3 +51,27 @@ test "a method that only starts like an accessor counts" {
   expect crash("{post}\tat a.a.d(SourceFile:1)\n", third_table).key
     == "8cabfda96de17346c988b782b9011f7b"
 }
+
+test "the compiler's methods use up none of the five calls" {
+  added = "\tat a.a.b(SourceFile:1)\n\tat a.a.c(SourceFile:1)\n\tat a.a.access$200(SourceFile:1)\n"
+  expect crash((added + post).repeat(5), third_table).key == crash(post.repeat(5), third_table).key
+}
+
+test "an accessor doesn't count in a stack of unmapped classes either" {
+  draw = "\tat android.View.draw(View.java:1)\n"
+  expect crash("{draw}\tat android.View.access$800(View.java:2)\n", third_table).key
+    == crash(draw, third_table).key
+}
+
+test "a reading that a marked and an unmarked method share is shown once, and counts" {
+  marked = "void post(java.lang.Object) -> a\n{mark}\n"
+  unmarked = "void post(long) -> a\n"
+  report = crash(post, "com.bank.Ledger -> a.a:\n" + each(marked + unmarked, unmarked + marked))
+  expect report.text.ends_with("Error\n\tat com.bank.Ledger.post(Ledger.java:2)\n{end}")
+  expect report.key == key_of_post
+}
+
+test "a line that a marked overload shares doesn't change a key" {
+  contents = third_table.replace("-> c", "-> a")
+  expect crash("\tat a.a.a({each("", ":1", ":2")})\n", contents).key == key_of_post
+}
