@@ -1,7 +1,12 @@
 # Notes
 
 ## Open questions about the spec
-None.
+1. **Should a lambda of an unmapped class be left out of a key?** In a stack where no mapped call counts,
+   a frame such as `View$$Lambda$1.run` counts, so its number can split a key. Leaving it out would
+   change stored keys, so it stays.
+2. **Should a reading that has only the compiler's methods make a frame ambiguous in a key?** It does, as
+   an empty reading. So a frame that may be `post` or `access$000` doesn't group with plain `post`, though
+   the accessor's number makes no difference. Stored keys treat lambdas that way, and the rest follow.
 
 ## Rules that must always hold
 1. No part of a report is ever decoded with any mapping but its own build's.
