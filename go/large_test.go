@@ -73,6 +73,26 @@ func TestAVeryLongLine(t *testing.T) {
 	expectOutput(t, tableOf("1"), line+crashIn("1"), line+restoredIn("1"))
 }
 
+func TestALineOfManyBeginMarkers(t *testing.T) {
+	markers := strings.Repeat("=== crash report ===", 500_000)
+	expectOutput(t, tableOf("1"), markers+crashIn("1"), markers+restoredIn("1"))
+}
+
+// Every method is marked, so a crash through any or all of them has the same key.
+func TestAClassOfManyMarkedMethods(t *testing.T) {
+	const header, methods = "=== crash report ===\nBuild: 1\n", 300_000
+	table := bytes.NewBufferString("App -> a:\n")
+	want := bytes.NewBufferString(header + "at App.m7(App.java:7)\n" + header)
+	for i := range methods {
+		fmt.Fprintf(table, " %d:%d:void m%d() -> a\n# {\"id\":\"com.android.tools.r8.synthesized\"}\n", i, i, i)
+		fmt.Fprintf(want, "[%d of %d] at App.m%d(App.java)\n", i+1, methods, i)
+	}
+	input := header + "at a.a(:7)\n" + header + "at a.a()\n"
+	if keys := expectOutput(t, table.Bytes(), input, want.String()); keys != 1 {
+		t.Errorf("got %d keys, want 1", keys)
+	}
+}
+
 // Method i calls only method i-1, so the one frame that has a line settles all the others.
 func TestThousandsOfCandidatesInEveryFrame(t *testing.T) {
 	const header, methods, depth = "=== crash report ===\nBuild: 1\n", 5000, 500
