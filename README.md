@@ -58,6 +58,10 @@ twice as much, which `MALLOC_ARENA_MAX=1` avoids. One core restores about a mill
         at a.a.a(SourceFile:5)
     === end of report ===
 
+An upload may break off at any byte without affecting the next report. What stands before a begin
+marker is read as if the stream had ended there. A `Build:` line with no line break after it may have
+lost part of its name, so its report passes through unchanged.
+
 If several readings of a frame remain possible, each line says which one it belongs to:
 
     [1 of 2] at com.bank.PayScreen.confirm(PayScreen.java)
@@ -74,13 +78,23 @@ If several readings of a frame remain possible, each line says which one it belo
       1:4:void confirm():25:28 -> a
       # {"id":"calls","methods":["com.bank.Ledger.post"]}
 
+**A key** leaves out the compiler's own methods, though they stay in the text. Those include lambdas'
+wrappers, accessors such as `access$000`, and methods that the mapping marks:
+
+    1:1:void post(java.lang.Object):0:0 -> c
+    # {"id":"com.android.tools.r8.synthesized"}
+
+Only a build's own marks can be known, so a method that's marked in one build alone may give two keys.
+
 NOTES.md has the finer rules.
 
 ## What's proved and what's tested
 Proved, for all input:
 - A report is only restored with a mapping that was supplied for the build that all its `Build:`
-  lines name. Any other report comes out unchanged. Finding where a report begins and ends, and
-  reading a `Build:` line, are only tested.
+  lines name, and only if each of those has its line break. Any other report comes out unchanged.
+  Reading the name from a `Build:` line is only tested.
+- Every report starts with a begin marker, with nothing before it. That every marker is found, and
+  where a report ends, are only tested.
 - Every byte that's pushed is either still held or has been handed out once, in order, as a line or
   as a report's original. A pause, a skip or a refused mapping doesn't change that.
 - In a restored report, each line that isn't a recognized frame is unchanged and in its place.
@@ -89,13 +103,13 @@ Proved, for all input:
   name is. Neighbors never take away a frame's last candidate. If a choice of candidates fits the
   lists of calls throughout the report, its names are all among the readings. Looking up a short
   name, following a call of an outline and printing the readings are only tested.
-- The library's own code can't panic, except by running out of memory or at two lookups in the
+- The library's own code can't panic, except by running out of memory or at three lookups in the
   mapping reader, which are checked at run time. Go would then get an error, and the Restorer would close.
 
 Only tested: reading mappings, source lines and file names, grouping keys, that impossible readings
-are dropped, that chunk sizes make no difference, and the Go package. Streams and narrowing are
-compared with plain models, and test/hosts.sh runs the Go tests, which include a 100 MB mapping. The
-mappings in the tests were written for them, and none came from R8 itself.
+are dropped, that chunk sizes and earlier uploads make no difference to a report, and the Go package.
+Streams, narrowing and keys are compared with plain models, and test/hosts.sh runs the Go tests, which
+include a 100 MB mapping. The mappings in the tests were written for them, and none came from R8 itself.
 
 The library trusts that the table which you supply for a build is that build's, and that its lists
 of calls are complete.
