@@ -49,9 +49,19 @@ pub type Restorer {
   is_skipping: Bool = false,
 }
   claim @mappings.size <= @max_mappings
+  // A skip can't be left over for a later report.
+  claim if @is_skipping {
+    @splitter.ready.first() is some(piece)
+      and piece.is_report
+      and build_of(piece.bytes) is :named(build)
+      and every mapping in @mappings { mapping.build != build }
+  }
+  claim every method except [skip] { old @is_skipping or not @is_skipping }
 
 // Keeps up to `max_mappings` mappings loaded, and drops the one that has gone unused the longest.
 export fn Restorer.new(max_mappings: MappingCount) -> Restorer {
+  claim result.splitter.held().is_empty() and result.mappings.is_empty() and not result.is_skipping
+
   Restorer { splitter: Splitter.new(), max_mappings }
 }
 
@@ -81,22 +91,37 @@ export fn Restorer.next(edit self) -> Event {
     any before in old @mappings { identical(mapping, before) }
   }
 
+  // It pauses just when a mapping is lacking, and never takes a report for text or text for one.
+  claim (old self).awaited_build()
+    == if result is :needs_mapping(build) { some(build) } else { none }
+  claim (result is :text(_))
+    == ((old @splitter).ready.first() is some(piece) and not piece.is_report)
+
   claim if result is :report(report) {
     if report.status == :restored {
       any mapping in old @mappings {
         build_of(report.original) == :named(mapping.build)
           and report.text == restore(report.original, mapping).text
           and report.key == restore(report.original, mapping).summary.key
+          and report.exception == restore(report.original, mapping).summary.exception
       }
     } else {
-      report.text == report.original and report.key is none
+      report.text == report.original and report.key is none and report.exception is none
     }
   }
 
-  // A report that names its build only goes out unrestored if the host skipped it.
-  claim if result is :report(report) and build_of(report.original) is :named(build) {
-    report.build == build and (report.status == :restored or old @is_skipping) and not @is_skipping
+  // A report that names its build goes out unrestored just if the host skipped it.
+  claim if result is :report(report) {
+    match build_of(report.original) {
+      :missing => report.status == :build_missing and report.build is none
+      :conflicting => report.status == :builds_conflict and report.build is none
+      :named(build) => report.build == build
+        and report.status == if old @is_skipping { Status.mapping_skipped } else { :restored }
+    }
   }
+
+  // A skip covers one report.
+  claim not @is_skipping
 
   if @awaited_build() is some(build) { return :needs_mapping(build) }
   piece = @splitter.pop() else return :needs_input
@@ -132,6 +157,10 @@ export fn Restorer.supply(edit self, build: Str, contents: [u8]) fails NotAsked 
     (old self).awaited_build() == build and @awaited_build() is none
   }
 
+  claim if (old self).awaited_build() == build and Mapping.parse(build, contents) returns _ {
+    succeeds
+  }
+
   // A table is only ever filed under the build that it was supplied for.
   claim every mapping in @mappings {
     (any before in old @mappings { identical(mapping, before) })
@@ -156,6 +185,15 @@ export fn Restorer.skip(edit self, build: Str) fails NotAsked {
 }
 
 fn Restorer.awaited_build(self) -> Text? {
+  claim every build: Text {
+    (result == build)
+      == (not @is_skipping
+        and @splitter.ready.first() is some(piece)
+        and piece.is_report
+        and build_of(piece.bytes) == :named(build)
+        and every mapping in @mappings { mapping.build != build })
+  }
+
   piece = try @splitter.ready.first()
   if @is_skipping or not piece.is_report { return none }
   :named(build) = build_of(piece.bytes) else return none

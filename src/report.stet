@@ -13,10 +13,13 @@ pub type Build = named(Text) | missing | conflicting
 pub fn build_of(report: [u8]) -> Build {
   spec lines = report.split_inclusive('\n')
 
-  claim if result is :named(build) {
-    (any line in lines { build_on(line) == build.bytes })
-      and every line in lines { build_on(line) is none or build_on(line) == build.bytes }
+  claim if result is :named(build) { not build.is_empty() and all_name(lines, build) }
+  claim every build: Text {
+    if not build.is_empty() and all_name(lines, build) { result == :named(build) }
   }
+
+  claim (result is :conflicting)
+    == any line in lines { build_on(line) is some(name) and not all_name(lines, name) }
 
   // A name is only trusted if every line that gives it arrived whole.
   claim if result is :named(_) {
@@ -29,8 +32,19 @@ pub fn build_of(report: [u8]) -> Build {
   if first.utf8() is some(name) and not name.is_empty() { :named(name) } else { :missing }
 }
 
+// Whether there are `Build:` lines, and they all give this name.
+spec fn all_name(lines: [[u8]], name: [u8]) -> Bool {
+  (any line in lines { build_on(line) == name })
+    and every line in lines { build_on(line) is none or build_on(line) == name }
+}
+
 // A line with no line break may have lost part of its name, and what's left may be another build's.
 fn build_on(line: [u8]) -> [u8]? {
+  claim (result is not none) == line.starts_with("Build:")
+  claim if result is some(name) {
+    if line.ends_with("\n") { name == line["Build:".size..].trim() } else { name.is_empty() }
+  }
+
   name = try line.strip_prefix("Build:")
   if line.ends_with("\n") { name.trim() } else { "".bytes }
 }

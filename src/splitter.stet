@@ -17,6 +17,8 @@ pub type Splitter {
     not piece.is_report or piece.bytes.starts_with(begin_marker)
   }
   claim @open_report.is_empty() or @open_report.starts_with(begin_marker)
+  // A piece that's ready stays as it is, and in its place.
+  claim every method except [pop] { (old @ready).items().is_prefix_of(@ready.items()) }
 
 pub fn Splitter.new() -> Splitter { Splitter {} }
 
