@@ -8,6 +8,7 @@ must only panic explicitly
 
 import ./src/mapping { InvalidMapping, Mapping }
 import ./src/report { Restored, build_of, restore }
+import ./src/split_spec { Split }
 import ./src/splitter { Splitter }
 
 pub type Event =
@@ -60,7 +61,9 @@ pub type Restorer {
 
 // Keeps up to `max_mappings` mappings loaded, and drops the one that has gone unused the longest.
 export fn Restorer.new(max_mappings: MappingCount) -> Restorer {
-  claim result.splitter.held().is_empty() and result.mappings.is_empty() and not result.is_skipping
+  claim result.splitter.split() == Split {}
+    and result.mappings.is_empty()
+    and not result.is_skipping
 
   Restorer { splitter: Splitter.new(), max_mappings }
 }
@@ -68,6 +71,7 @@ export fn Restorer.new(max_mappings: MappingCount) -> Restorer {
 // Adds the next bytes of the stream, which may be cut anywhere. It can be called during a pause.
 export fn Restorer.push(edit self, chunk: [u8]) {
   claim @splitter.held() == (old @splitter).held() + chunk
+  claim @splitter.split() == (old @splitter).split().pushed(chunk)
   claim identical(@mappings, old @mappings)
 
   @splitter.push(chunk)
@@ -76,6 +80,7 @@ export fn Restorer.push(edit self, chunk: [u8]) {
 // Ends the stream. Whatever is pushed afterward is a new stream, which uses the same mappings.
 export fn Restorer.finish(edit self) {
   claim @splitter.held() == (old @splitter).held()
+  claim @splitter.split() == (old @splitter).split().finished()
   claim identical(@mappings, old @mappings)
 
   @splitter.finish()
@@ -86,7 +91,13 @@ export fn Restorer.next(edit self) -> Event {
   // What's handed out is the front of what was held, and the rest stays held.
   claim (old @splitter).held() == input_of(result) + @splitter.held()
   claim (result is :needs_input) == (old @splitter).ready.is_empty()
-  claim if result is :needs_mapping(_) { identical(self, old self) }
+  claim if result is :needs_mapping(_) {
+    identical(self, old self)
+  } else {
+    @splitter.split() == (old @splitter).split().popped()
+      and ((old @splitter).ready.is_empty() or input_of(result) == (old @splitter).ready[0].bytes)
+  }
+
   claim every mapping in @mappings {
     any before in old @mappings { identical(mapping, before) }
   }

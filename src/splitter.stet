@@ -1,5 +1,7 @@
 // Cuts a stream of bytes into whole reports and the lines between them.
 
+import ./split_spec { Part, Split, marker_at }
+
 const begin_marker = "=== crash report ==="
 const end_marker = "=== end of report ==="
 
@@ -20,7 +22,17 @@ pub type Splitter {
   // A piece that's ready stays as it is, and in its place.
   claim every method except [pop] { (old @ready).items().is_prefix_of(@ready.items()) }
 
-pub fn Splitter.new() -> Splitter { Splitter {} }
+pub fn Splitter.new() -> Splitter {
+  claim result.split() == Split {}
+
+  Splitter {}
+}
+
+// Its state, in the terms of the spec.
+pub spec fn Splitter.split(self) -> Split {
+  parts = @ready.items().map(piece => Part { is_report: piece.is_report, bytes: piece.bytes })
+  Split { parts, report: @open_report, line: @open_line }
+}
 
 // All that was pushed and hasn't been popped, in order.
 pub spec fn Splitter.held(self) -> [u8] {
@@ -29,14 +41,19 @@ pub spec fn Splitter.held(self) -> [u8] {
 
 pub fn Splitter.push(edit self, chunk: [u8]) {
   claim @held() == (old self).held() + chunk
+  claim @split() == (old self).split().pushed(chunk)
 
   var at = 0
   while chunk[at..].find('\n') is some(length) {
+    invariant @split().pushed(chunk[at..]) == (old self).split().pushed(chunk)
+
+    proof split_spec.pushed_up_to_line_break(@split(), chunk[at..], length)
     @open_line.extend(chunk[at..at + length + 1])
     @close_line()
     at += length + 1
   }
 
+  proof split_spec.pushed_within_line(@split(), chunk[at..])
   @open_line.extend(chunk[at..])
 }
 
@@ -44,6 +61,7 @@ pub fn Splitter.push(edit self, chunk: [u8]) {
 pub fn Splitter.finish(edit self) {
   claim @held() == (old self).held()
   claim @held() == @ready.items().flat_map(piece => piece.bytes)
+  claim @split() == (old self).split().finished()
 
   if not @open_line.is_empty() { @close_line() }
   @close_report()
@@ -52,15 +70,18 @@ pub fn Splitter.finish(edit self) {
 pub fn Splitter.pop(edit self) -> Piece? {
   claim result == (old @ready).first()
   claim (old self).held() == if result is some(piece) { piece.bytes + @held() } else { @held() }
+  claim @split() == (old self).split().popped()
 
   @ready.pop_front()
 }
 
 fn Splitter.close_line(edit self) {
   claim @held() == (old self).held() and @open_line.is_empty()
+  claim @split() == (old self).split().line_closed()
 
   var line = replace(edit @open_line, [])
   markers = split_off_begin_markers(edit line)
+  spec after_line = @split().with_line(line)
 
   if not @open_report.is_empty() {
     @open_report.extend(line)
@@ -69,7 +90,11 @@ fn Splitter.close_line(edit self) {
     @ready.push_back(Piece { is_report: false, bytes: line })
   }
 
-  for marker in take markers {
+  prove @split() == after_line
+  spec all_markers = markers
+  for done, marker in take markers {
+    invariant @split().begun_by_each(all_markers[done..]) == (old self).split().line_closed()
+
     @close_report()
     @open_report = marker
   }
@@ -77,6 +102,7 @@ fn Splitter.close_line(edit self) {
 
 fn Splitter.close_report(edit self) {
   claim @held() == (old self).held() and @open_report.is_empty() and @open_line == old @open_line
+  claim @split() == (old self).split().report_closed()
 
   if @open_report.is_empty() { return }
   @ready.push_back(Piece { is_report: true, bytes: replace(edit @open_report, []) })
@@ -87,10 +113,17 @@ fn Splitter.close_report(edit self) {
 fn split_off_begin_markers(edit line: List<u8>) -> List<List<u8>> {
   claim old line == line + result.flat_map(marker => marker)
   claim every marker in result { marker.starts_with(begin_marker) }
+  claim marker_at(line, begin_marker) is none
+  claim every split: Split {
+    split.with_line(old line) == split.with_line(line).begun_by_each(result)
+  }
 
   var markers = Deque<List<u8>>()
   while find_marker(line, begin_marker) is some(at) {
     invariant old line == line + markers.items().flat_map(marker => marker)
+    invariant every split: Split {
+      split.with_line(old line) == split.with_line(line).begun_by_each(markers.items())
+    }
 
     markers.push_front(line.split_off(at))
   }
@@ -100,4 +133,8 @@ fn split_off_begin_markers(edit line: List<u8>) -> List<List<u8>> {
 
 // A marker may follow other text. If a report is cut off in the middle of a line, the next one's
 // marker lands on that line, and missing it would give the next one's frames the wrong build.
-fn find_marker(line: [u8], marker: Str) -> Int? { line.trim_end().strip_suffix(marker)?.size }
+fn find_marker(line: [u8], marker: Str) -> Int? {
+  claim result == marker_at(line, marker)
+
+  line.trim_end().strip_suffix(marker)?.size
+}
