@@ -79,3 +79,60 @@ pub proof fn waiting_parts_make_no_difference(split: Split, waiting: [Part], chu
 }
 
 spec fn Split.behind(self, waiting: [Part]) -> Split { Split { ..self, parts: waiting + @parts } }
+
+// Nothing crosses a begin marker, whatever came before it and wherever that was cut off.
+pub proof fn begin_marker_separates(earlier: [u8], ending: [u8], rest: [u8]) {
+  require is_line_ending(ending)
+  claim parts_of(earlier + (begin + ending + rest))
+    == parts_of(earlier) + parts_of(begin + ending + rest)
+
+  line = begin.bytes + ending
+  begin_line_finishes(Split {}.pushed(earlier), ending)
+  begin_line_finishes(Split {}, ending)
+  chunks_make_no_difference(Split {}, earlier, line + rest)
+  chunks_make_no_difference(Split {}.pushed(earlier), line, rest)
+  chunks_make_no_difference(Split {}, line, rest)
+  finishes_behind(Split { report: line }, parts_of(earlier), rest)
+}
+
+// No report runs on past an end marker's line.
+pub proof fn end_marker_separates(earlier: [u8], ending: [u8], rest: [u8]) {
+  require is_line_ending(ending)
+  claim parts_of(earlier + (end + ending) + rest)
+    == parts_of(earlier + (end + ending)) + parts_of(rest)
+
+  line = end.bytes + ending
+  end_line_closes(Split {}.pushed(earlier), ending)
+  chunks_make_no_difference(Split {}, earlier, line)
+  chunks_make_no_difference(Split {}, earlier + line, rest)
+  finishes_behind(Split {}, parts_of(earlier + line), rest)
+}
+
+// Nor does one end early.
+pub proof fn whole_report_is_one_part(ending: [u8], lines: [[u8]], last_ending: [u8]) {
+  require is_line_ending(ending), is_line_ending(last_ending)
+  require every line in lines { is_plain_line(line) }
+
+  spec bytes = begin.bytes + ending + lines.flat_map(line => line) + (end + last_ending)
+  claim parts_of(bytes) == [Part { is_report: true, bytes }]
+
+  first = begin.bytes + ending
+  body = lines.flat_map(line => line)
+  begin_line_finishes(Split {}, ending)
+  plain_lines_join_report(first, lines)
+  end_line_closes(Split { report: first + body }, last_ending)
+  chunks_make_no_difference(Split {}, first, body)
+  chunks_make_no_difference(Split {}, first + body, end + last_ending)
+}
+
+spec fn parts_of(stream: [u8]) -> List<Part> { Split {}.pushed(stream).finished().parts }
+
+spec fn is_line(bytes: [u8]) -> Bool { bytes.find('\n') == bytes.size - 1 }
+
+spec fn is_line_ending(bytes: [u8]) -> Bool {
+  is_line(bytes) and every byte in bytes { spaces.has(byte) }
+}
+
+spec fn is_plain_line(line: [u8]) -> Bool {
+  is_line(line) and marker_at(line, begin) is none and marker_at(line, end) is none
+}

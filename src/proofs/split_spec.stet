@@ -34,3 +34,73 @@ pub proof fn pushed_up_to_line_break(split: Split, bytes: [u8], at: Int) {
   chunks_make_no_difference(split, bytes[..at + 1], bytes[at + 1..])
   prove bytes[..at + 1] + bytes[at + 1..] == bytes
 }
+
+proof fn finishes_behind(split: Split, waiting: [Part], rest: [u8]) {
+  claim split.behind(waiting).pushed(rest).finished().parts
+    == waiting + split.pushed(rest).finished().parts
+
+  waiting_parts_make_no_difference(split, waiting, rest)
+  waiting_parts_make_no_difference(split.pushed(rest), waiting, [])
+}
+
+proof fn pushed_line(split: Split, line: [u8]) {
+  require is_line(line)
+  claim split.pushed(line) == Split { ..split, line: [] }.with_line(split.line + line)
+
+  pushed_up_to_line_break(split, line, line.size - 1)
+}
+
+proof fn ending_is_trimmed(before: [u8], marker: [u8], ending: [u8]) {
+  require marker == begin or marker == end, is_line_ending(ending)
+  claim (before + (marker + ending)).trim_end_chars(spaces) == before + marker
+
+  line = before + (marker + ending)
+  size = before.size + marker.size
+  prove line[size - 1] == '='
+  prove every i in size..line.size { spaces.has(line[i]) }
+  prove line.skip_back(spaces) == size
+}
+
+proof fn begin_line_finishes(split: Split, ending: [u8]) {
+  require is_line_ending(ending)
+  claim split.pushed(begin + ending)
+    == Split { parts: split.finished().parts, report: begin + ending }
+
+  line = split.line + (begin + ending)
+  pushed_line(split, begin + ending)
+  ending_is_trimmed(split.line, begin, ending)
+  prove marker_at(line, begin) == split.line.size
+  prove line[..split.line.size] == split.line and line[split.line.size..] == begin + ending
+}
+
+proof fn end_line_closes(split: Split, ending: [u8]) {
+  require is_line_ending(ending)
+
+  spec part = Part {
+    is_report: not split.report.is_empty(),
+    bytes: split.report + (split.line + (end + ending)),
+  }
+
+  claim split.pushed(end + ending) == Split { parts: split.parts + [part] }
+
+  line = split.line + (end + ending)
+  pushed_line(split, end + ending)
+  ending_is_trimmed(split.line, end, ending)
+  prove marker_at(line, end) == split.line.size
+  prove (split.line + end)[split.line.size + 9] != begin[8]
+  prove marker_at(line, begin) is none
+}
+
+proof fn plain_lines_join_report(report: [u8], lines: [[u8]]) {
+  require not report.is_empty(), every line in lines { is_plain_line(line) }
+  decreases lines.size
+  claim Split { report }.pushed(lines.flat_map(line => line))
+    == Split { report: report + lines.flat_map(line => line) }
+
+  if lines.last() is some(last) {
+    earlier = lines[..lines.size - 1].flat_map(line => line)
+    plain_lines_join_report(report, lines[..lines.size - 1])
+    pushed_line(Split { report: report + earlier }, last)
+    chunks_make_no_difference(Split { report }, earlier, last)
+  }
+}
