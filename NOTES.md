@@ -40,6 +40,7 @@ Reports
 - A report with no build, or two different ones, passes through unchanged, with a status that says so.
 - A frame outside any report passes through unchanged.
 - A frame has to be alone on its line. One with a log's prefix, or text after it, isn't recognized.
+  Nor is a line with a second `(`, such as a frame that broke off where another one begins.
 
 Mappings
 - A mapping is refused if it has a bad line, a class's short name twice, or no classes. The pause goes on.

@@ -16,6 +16,7 @@ pub data Frame {
 }
 
 const spaces = ascii_set(" \t")
+const parentheses = ascii_set("()")
 
 // Only a line that holds a whole frame and nothing else is recognized, so that a message which
 // quotes a frame stays as it was written.
@@ -26,7 +27,7 @@ pub fn Frame.parse(bytes: [u8]) -> Frame? {
   call = try (try content[indent.size..].strip_prefix("at ")).strip_suffix(")")
 
   (path, some(location)) = call.cut('(') else return none
-  if path.find_in(spaces) is not none or location.has(')') { return none }
+  if path.find_in(spaces) is not none or location.find_in(parentheses) is not none { return none }
 
   name_start = if path.find_last('/') is some(slash) { slash + 1 } else { 0 }
   (class, some(method)) = path[name_start..].cut_last('.') else return none

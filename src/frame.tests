@@ -30,6 +30,8 @@ test "text that only looks like a frame isn't one" {
     "at a.b(SourceFile:1) (twice)",
     "failed at a.b(SourceFile:1)",
     "at a.b(SourceFile:1",
+    "at a.b SourceFile:1)",
+    "at a.b(see the note (below)",
     "at a.b(SourceFile:x)",
     "at a.b(SourceFile:4294967296)",
     "at b(SourceFile:1)",

@@ -67,6 +67,11 @@ test "a build's name with no line break after it isn't trusted" {
   expect outcome.events == [:report(unchanged), :report(alone(whole)), :report(unchanged)]
 }
 
+test "a frame that was cut off doesn't take the line number of one that lands on its line" {
+  torn = "{begin}Build: 1\n{post[..each(2..post.size)]}\tat a.b.c(SourceFile:3)\n{end}"
+  expect alone(torn).text.utf8() == torn
+}
+
 type BuildNumber = Int where 1 <= it <= 3
 type CutSize = Int where 0 <= it <= 24
 type Line = begins | ends | build(BuildNumber) | exception | cause | frame | other(List<u8>)
