@@ -1,5 +1,6 @@
 // Recognizes a line of a stack trace, such as "\tat a.b.c(SourceFile:12)".
 
+import ./frame_spec { path_of, spells, spells_location, spells_path }
 import ./mapping { LineNumber, parse_line_number }
 
 pub data Frame {
@@ -21,31 +22,43 @@ const parentheses = ascii_set("()")
 // Only a line that holds a whole frame and nothing else is recognized, so that a message which
 // quotes a frame stays as it was written.
 pub fn Frame.parse(bytes: [u8]) -> Frame? {
+  claim if result is some(frame) { spells(bytes, frame) }
+  claim every frame: Frame {
+    if spells(bytes, frame) { result == frame }
+  }
+
   text = try bytes.utf8()
   content = text.trim_end()
   indent = content[..content.skip(0, spaces)]
   call = try (try content[indent.size..].strip_prefix("at ")).strip_suffix(")")
 
   (path, some(location)) = call.cut('(') else return none
-  if path.find_in(spaces) is not none or location.find_in(parentheses) is not none { return none }
+  (module_prefix, class, method) = try parse_path(path)
+  (file, line) = try parse_location(location)
+  Frame { indent, module_prefix, class, method, file, line, ending: text[content.size..] }
+}
+
+fn parse_path(path: Str) -> (Str, Str, Str)? {
+  claim if result is some(names) { spells_path(path, names.0, names.1, names.2) }
+  claim every names: (Str, Str, Str) {
+    if spells_path(path, names.0, names.1, names.2) { result == names }
+  }
+
+  if path.find_in(spaces) is not none { return none }
 
   name_start = if path.find_last('/') is some(slash) { slash + 1 } else { 0 }
   (class, some(method)) = path[name_start..].cut_last('.') else return none
   if class.is_empty() or method.is_empty() { return none }
-
-  (file, line) = try parse_location(location)
-  Frame {
-    indent,
-    module_prefix: path[..name_start],
-    class,
-    method,
-    file,
-    line,
-    ending: text[content.size..],
-  }
+  (path[..name_start], class, method)
 }
 
 fn parse_location(location: Str) -> (Str, LineNumber?)? {
+  claim if result is some((file, line)) { spells_location(location, file, line) }
+  claim every place: (Str, LineNumber?) {
+    if spells_location(location, place.0, place.1) { result == place }
+  }
+
+  if location.find_in(parentheses) is not none { return none }
   (file, some(number)) = location.cut_last(':') else return (location, none)
 
   // These are Java's numbers for an unknown line and for a native method.
