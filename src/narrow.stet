@@ -7,15 +7,27 @@ pub type Candidates = List<read Entry>
 
 spec fn can_call(caller: Entry, callee: Entry) -> Bool {
   listed = caller.callees else return true
-  is_called_implicitly(callee) or listed.has(callee.method())
+  method = callee.origins[callee.origins.size - 1].name
+  callee.is_outline or method.ends_with(".<clinit>") or listed.has(method)
 }
 
-// Whether the app could really have been in these entries, one for each line that has candidates.
-pub spec fn is_possible(truth: [Entry], lines: [Candidates]) -> Bool {
+// Of two neighbors, a truth has both or neither.
+pub spec fn are_linked(caller: Entry?, callee: Entry?) -> Bool {
+  if caller is some(outer) and callee is some(inner) {
+    can_call(outer, inner)
+  } else {
+    caller is none and callee is none
+  }
+}
+
+// Whether the app could really have been in these entries. A whole run of lines may have none.
+pub spec fn is_possible(truth: [Entry?], lines: [Candidates]) -> Bool {
   truth.size == lines.size
-    and (every i in 0..lines.size { lines[i].is_empty() or lines[i].has(truth[i]) })
+    and (every i in 0..lines.size {
+      if truth[i] is some(entry) { lines[i].has(entry) }
+    })
     and every i in 1..lines.size {
-      lines[i].is_empty() or lines[i - 1].is_empty() or can_call(truth[i], truth[i - 1])
+      lines[i].is_empty() or lines[i - 1].is_empty() or are_linked(truth[i], truth[i - 1])
     }
 }
 
@@ -25,7 +37,7 @@ pub fn narrow_stacks(edit lines: [Candidates]) {
   claim every i in 0..lines.size { is_part(lines[i], (old lines)[i]) }
 
   // No entry that the app could have been in is ruled out.
-  claim every truth: List<Entry> {
+  claim every truth: List<Entry?> {
     if is_possible(truth, old lines) { is_possible(truth, lines) }
   }
 
@@ -41,15 +53,17 @@ fn narrow_run(edit lines: [Candidates], start: Int, end: Int) {
   proved require 0 <= start <= end <= lines.size
     and every i in start..end { not lines[i].is_empty() }
   claim every i in 0..lines.size { is_part(lines[i], (old lines)[i]) }
-  claim every truth: List<Entry> {
+  claim every truth: List<Entry?> {
     if is_possible(truth, old lines) { is_possible(truth, lines) }
   }
 
   spec before = lines
   kept = narrow(lines[start..end]) else return
-  prove every truth: List<Entry> {
+  prove every truth: List<Entry?> {
     if is_possible(truth, before) {
-      every i in start..end { kept[i - start].has(truth[i]) }
+      every i in start..end {
+        if truth[i] is some(entry) { kept[i - start].has(entry) }
+      }
     }
   } by {
     prove if is_possible(truth, before) { is_possible(truth[start..end], before[start..end]) }
@@ -66,8 +80,14 @@ fn narrow(stack: [Candidates]) -> List<Candidates>? {
     narrowed.size == stack.size and every i in 0..stack.size { is_part(narrowed[i], stack[i]) }
   }
 
-  claim every truth: List<Entry> {
-    if is_possible(truth, stack) { result is some(narrowed) and is_possible(truth, narrowed) }
+  claim every truth: List<Entry?> {
+    if is_possible(truth, stack) {
+      if result is some(narrowed) {
+        is_possible(truth, narrowed)
+      } else {
+        any entry in truth { entry is none }
+      }
+    }
   }
 
   var kept = copy stack
@@ -85,7 +105,7 @@ fn narrow(stack: [Candidates]) -> List<Candidates>? {
 
   for i in reverse 1..kept.size {
     invariant kept.size == stack.size and every k in 0..stack.size { is_part(kept[k], stack[k]) }
-    invariant every truth: List<Entry> {
+    invariant every truth: List<Entry?> {
       if is_possible(truth, stack) { is_possible(truth, kept) }
     }
 

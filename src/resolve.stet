@@ -1,8 +1,10 @@
 // Works out which calls of the source a frame can stand for.
 
+part resolve_spec
+
 import ./frame { Frame }
-import ./mapping { Entry, LineNumber, Mapping, Origin }
-import ./narrow { is_possible, narrow_stacks }
+import ./mapping { Entry, LineNumber, Mapping, Origin, OutlinedLine }
+import ./narrow { Candidates, are_linked, is_possible, narrow_stacks }
 
 // A method's name includes its class.
 pub data Call { name: Text, line: LineNumber?, is_synthesized: Bool = false }
@@ -13,42 +15,50 @@ pub type Reading = List<Call>
 // Takes the frame on each line of a report, or none for other text, and gives each line's readings.
 // A line has none unless it's a frame in one of the mapping's classes.
 pub fn resolve(frames: [Frame?], mapping: Mapping) -> List<List<Reading>> {
-  spec by_line = frames.map(frame => candidates_of(frame, mapping))
-
   claim result.size == frames.size
 
-  // Whichever entries the app was really in, their calls are among the readings.
-  claim every truth: List<Entry> {
-    if is_possible(truth, by_line) {
-      every i in 0..frames.size {
-        if frames[i] is some(frame)
-            and not by_line[i].is_empty()
-            and truth[i].outlined_lines.is_empty() {
-          shows(result[i], reading_of(truth[i], frame.line))
-        }
-      }
-    }
-  }
+  // Whichever code the app was really running, its calls are among the readings.
+  claim every at in 0..frames.size { shows_all_possible(result[at], at, frames, mapping) }
+
+  // No name is made up, or taken from another class or method.
+  claim every at in 0..frames.size { are_from_mapping(result[at], frames[at], mapping) }
 
   var possible = frames.map(frame => candidates_of(frame, mapping))
+  prove every truth: List<Entry?> {
+    if fits(truth, frames, mapping) { is_possible(truth, possible) }
+  }
+
   narrow_stacks(edit possible)
 
-  List.filled_by(frames.size, i => {
-    frame = frames[i] else return []
-    if possible[i].is_empty() { return with_class_restored(frame, mapping) }
-
-    outline_line = if i > 0 { line_in_outline(frames[i - 1], possible[i - 1]) } else { none }
-    distinct(possible[i].flat_map(entry => readings_of(entry, frame, outline_line, mapping)))
-  })
+  List.filled_by(frames.size, at => readings_at(at, frames, possible, mapping))
 }
 
-// Whether one of the readings has just these names and lines.
-spec fn shows(readings: [Reading], calls: [Call]) -> Bool {
-  any reading in readings { reads_the_same(reading, calls) }
-}
+fn readings_at(
+  at: Int,
+  frames: [Frame?],
+  possible: [Candidates],
+  mapping: Mapping,
+) -> List<Reading> {
+  require 0 <= at < frames.size, possible.size == frames.size
+  proved require possible[at].is_empty() == listed(frames[at], mapping).is_empty()
+  proved require every entry in possible[at] { listed(frames[at], mapping).has(entry) }
+  claim are_from_mapping(result, frames[at], mapping)
+  claim shows_all_left(result, at, possible, frames, mapping)
 
-spec fn reads_the_same(a: [Call], b: [Call]) -> Bool {
-  a.size == b.size and every i in 0..a.size { a[i].name == b[i].name and a[i].line == b[i].line }
+  frame = frames[at] else return []
+  if possible[at].is_empty() { return with_class_restored(frame, mapping) }
+
+  outline_line = if at > 0 { line_in_outline(frames[at - 1], possible[at - 1]) } else { none }
+  readings = possible[at].flat_map(entry => readings_of(entry, frame, outline_line, mapping))
+  prove every entry in possible[at] { shows_code_of(readings, entry, frame, outline_line, mapping) }
+  prove shows_all_left(readings, at, possible, frames, mapping)
+  prove every reading in readings { is_from(reading, listed(frame, mapping)) }
+  shown = distinct(readings)
+  prove every reading in shown { is_from(reading, listed(frame, mapping)) } by {
+    shown_is_from(reading, readings, listed(frame, mapping))
+  }
+
+  shown
 }
 
 fn candidates_of(line: Frame?, mapping: Mapping) -> List<read Entry> {
@@ -61,6 +71,7 @@ fn candidates_of(line: Frame?, mapping: Mapping) -> List<read Entry> {
 // The entries that have the frame's short names.
 fn entries_of(frame: Frame, mapping: Mapping) -> [Entry] {
   from mapping
+  claim result == listed(frame, mapping)
 
   class = mapping.classes.get(frame.class) else return []
   class.methods.get(frame.method) else []
@@ -76,6 +87,7 @@ fn with_class_restored(frame: Frame, mapping: Mapping) -> List<Reading> {
 fn candidates(entries: [Entry], line: LineNumber?) -> List<read Entry> {
   claim every entry in result { entries.has(entry) }
   claim result.is_empty() == entries.is_empty()
+  claim every entry in entries { result.has(entry) == is_picked(entry, entries, line) }
 
   // Only a line number rules an entry out, and never one whose range holds that line.
   claim every entry in entries {
@@ -96,6 +108,11 @@ fn candidates(entries: [Entry], line: LineNumber?) -> List<read Entry> {
 }
 
 fn entries_where(entries: [Entry], is_wanted: fn(Entry) -> Bool) -> List<read Entry> {
+  claim every entry in result { entries.has(entry) and is_wanted(entry) }
+  claim every entry in entries {
+    if is_wanted(entry) { result.has(entry) }
+  }
+
   var wanted = List<read Entry>()
   for entry in entries {
     if is_wanted(entry) { wanted.push(entry) }
@@ -121,20 +138,41 @@ fn readings_of(
   outline_line: LineNumber?,
   mapping: Mapping,
 ) -> List<Reading> {
+  claim if listed(frame, mapping).has(entry) {
+    not result.is_empty() and every reading in result { is_from(reading, listed(frame, mapping)) }
+  }
+
+  claim shows_code_of(result, entry, frame, outline_line, mapping)
+
   if entry.outlined_lines.is_empty() or not (frame.line is some(line) and covers(entry, line)) {
     return [reading_of(entry, frame.line)]
   }
 
   matching = entry.outlined_lines.filter(outlined => outline_line == outlined.in_outline)
-  (if matching.is_empty() { entry.outlined_lines } else { matching }).flat_map(outlined => {
-    replaced = candidates(entries_of(frame, mapping), outlined.in_caller)
-    replaced.map(code => reading_of(code, outlined.in_caller))
-  })
+  positions = if matching.is_empty() { entry.outlined_lines } else { matching }
+  prove every line: LineNumber? {
+    if leads_to(line, entry.outlined_lines, outline_line) {
+      any position in positions { line == position.in_caller }
+    }
+  }
+
+  positions.flat_map(position => readings_on(position.in_caller, entries_of(frame, mapping)))
+}
+
+fn readings_on(line: LineNumber, entries: [Entry]) -> List<Reading> {
+  claim not result.is_empty() or entries.is_empty()
+  claim every reading in result { is_from(reading, entries) }
+  claim every entry in entries {
+    if is_picked(entry, entries, line) { shows_entry(result, entry, line) }
+  }
+
+  candidates(entries, line).map(entry => reading_of(entry, line))
 }
 
 // Overloads, and the ranges of one method, often read the same.
 fn distinct(readings: [Reading]) -> List<Reading> {
   claim every reading in readings { shows(result, reading) }
+  claim every reading in result { shows(readings, reading) }
 
   has_marks = readings.any(reading => reading.any(call => call.is_synthesized))
   if has_marks { Set.of(with_agreed_marks(readings)).keys() } else { Set.of(readings).keys() }
@@ -168,8 +206,7 @@ fn with_agreed_marks(readings: [Reading]) -> List<Reading> {
 fn names_in(reading: Reading) -> List<Text> { reading.map(call => call.name) }
 
 fn reading_of(entry: Entry, line: LineNumber?) -> Reading {
-  claim result.size == entry.origins.size
-  claim every i, origin in entry.origins { result[i].name == origin.name }
+  claim is_reading_of(result, entry, line)
 
   entry.origins.map(origin => Call {
     name: origin.name,
@@ -179,6 +216,16 @@ fn reading_of(entry: Entry, line: LineNumber?) -> Reading {
 }
 
 fn source_line(entry: Entry, origin: Origin, frame_line: LineNumber?) -> LineNumber? {
+  // No line is made up. It's one that the mapping gives, for a frame that's within the entry.
+  claim if result is some(number) {
+    (entry.range is none or holds(entry, frame_line)) and match origin.lines {
+      :unchanged => frame_line == number
+      :fixed(given) => number == given
+      :span(source) => source.first <= number <= source.last
+      :unknown => false
+    }
+  }
+
   line = try frame_line
   if entry.range is not none and not covers(entry, line) { return none }
 
