@@ -2,9 +2,9 @@
 
 import ./frame { Frame }
 import ./grouping { ResolvedLine, Summary, summarize }
-import ./mapping { Mapping }
-import ./render { render }
-import ./resolve { resolve }
+import ./mapping { Entry, LineNumber, Mapping }
+import ./render { names, names_every_call, render, rendering }
+import ./resolve { Reading, are_from_mapping, may_be_in, resolve, shows_all_possible }
 
 pub type Build = named(Text) | missing | conflicting
 
@@ -58,10 +58,17 @@ pub fn restore(report: [u8], mapping: Mapping) -> Restored {
   claim any parts: List<List<u8>> {
     result.text == parts.flat_map(part => part)
       and keeps_other_text(report.split_inclusive('\n'), parts)
+      and restores_frames(report.split_inclusive('\n'), parts, mapping)
   }
 
   lines = resolve_lines(report.split_inclusive('\n'), mapping)
   parts = lines.map(line => restore_line(line, mapping))
+  spec frames = frames_on(report.split_inclusive('\n'))
+  prove every at in 0..parts.size { names_all_possible(parts[at], at, frames, mapping) } by {
+    if frames[at] is some(frame) { names_every_call(frame, lines[at].readings, mapping) }
+  }
+
+  prove restores_frames(report.split_inclusive('\n'), parts, mapping)
   Restored { text: parts.flat_map(part => part), summary: summarize(lines, mapping) }
 }
 
@@ -70,10 +77,44 @@ spec fn keeps_other_text(lines: [[u8]], parts: [List<u8>]) -> Bool {
     and every i, line in lines { Frame.parse(line) is not none or parts[i] == line }
 }
 
+// A frame of a mapped class gives way to its readings, and any other stays as it is.
+spec fn restores_frames(lines: [[u8]], parts: [List<u8>], mapping: Mapping) -> Bool {
+  frames = frames_on(lines)
+  parts.size == lines.size and every at, part in parts {
+    if frames[at] is some(frame) and mapping.classes.has(frame.class) {
+      names_all_possible(part, at, frames, mapping) and any readings: List<Reading> {
+        part == rendering(frame, readings, mapping)
+          and shows_all_possible(readings, at, frames, mapping)
+          and are_from_mapping(readings, frame, mapping)
+      }
+    } else {
+      part == lines[at]
+    }
+  }
+}
+
+// No method that the app may have been in is missing from the text, even if it was inlined.
+spec fn names_all_possible(text: [u8], at: Int, frames: [Frame?], mapping: Mapping) -> Bool {
+  require 0 <= at < frames.size
+
+  every entry: Entry {
+    every line: LineNumber? {
+      if frames[at] is some(frame) and may_be_in(entry, line, at, frames, mapping) {
+        every origin in entry.origins { names(text, frame, origin.name) }
+      }
+    }
+  }
+}
+
+spec fn frames_on(lines: [[u8]]) -> [Frame?] { lines.map(line => Frame.parse(line)) }
+
 fn resolve_lines(lines: [[u8]], mapping: Mapping) -> List<ResolvedLine> {
   claim result.size == lines.size
   claim every i, line in lines {
-    result[i].bytes == line and result[i].frame == Frame.parse(line)
+    result[i].bytes == line
+      and result[i].frame == Frame.parse(line)
+      and shows_all_possible(result[i].readings, i, frames_on(lines), mapping)
+      and are_from_mapping(result[i].readings, result[i].frame, mapping)
   }
 
   frames = lines.map(line => Frame.parse(line))
@@ -86,6 +127,12 @@ fn resolve_lines(lines: [[u8]], mapping: Mapping) -> List<ResolvedLine> {
 }
 
 fn restore_line(line: ResolvedLine, mapping: Mapping) -> List<u8> {
+  claim if line.frame is some(frame) and not line.readings.is_empty() {
+    result == rendering(frame, line.readings, mapping)
+  } else {
+    result == line.bytes
+  }
+
   if line.frame is some(frame) and not line.readings.is_empty() {
     render(frame, line.readings, mapping).into_bytes()
   } else {
