@@ -3,8 +3,9 @@
 // The host pushes bytes in and calls `next` for what's ready. The library reads no files: when it
 // lacks a build's mapping, it waits for the host to supply it or skip it.
 
-// A panic would cost the host its stream, so no input may cause one.
-must only panic explicitly
+// A panic would cost the host its stream, so no input may cause one, or an endless loop.
+must not panic
+must terminate
 
 import ./src/mapping { InvalidMapping, Mapping }
 import ./src/report { Restored, build_of, restore }

@@ -83,6 +83,23 @@ type Reader {
   method_lines: List<MethodLine> = [],
   synthesized: Set<(Text, Signature)> = Set(),
 }
+  // What the reader looks up again is still there.
+  claim if @previous_method is some(name) { not current_entries(@classes, name).is_empty() }
+  claim every line in @method_lines { has_origin(@classes, line) }
+
+spec fn current_entries(classes: Map<Text, Class>, short_name: Str) -> [Entry] {
+  if classes.entry_list().last() is some(class)
+      and class.value.methods.get(short_name) is some(entries) {
+    entries
+  } else {
+    []
+  }
+}
+
+spec fn has_origin(classes: Map<Text, Class>, line: MethodLine) -> Bool {
+  current_entries(classes, line.short_name).get(line.entry_at) is some(entry)
+    and 0 <= line.origin_at < entry.origins.size
+}
 
 fn Reader.read_line(edit self, line: Str) {
   from line
@@ -163,20 +180,20 @@ fn Reader.read_fact(edit self, fact: json.Node) {
     }
     "calls" => {
       methods = fact.at("methods").decode<List<Text>>()
-      edit entry = @current_entry()
-      entry.callees = (entry.callees.take() else []) + methods
+      @with_current_entry((edit entry) => entry.callees = (entry.callees.take() else []) + methods)
     }
     "com.android.tools.r8.synthesized" => {
       if @previous_method is not none and @method_lines.last() is some(line) {
-        name = copy @current_entry().method()
+        name = @with_current_entry((edit entry) => copy entry.method())
         @synthesized.add((name, line.signature))
       }
     }
-    "com.android.tools.r8.outline" => @current_entry().is_outline = true
+    "com.android.tools.r8.outline" => @with_current_entry((edit entry) => entry.is_outline = true)
     "com.android.tools.r8.outlineCallsite" => {
       for key, in_caller in fact.at("positions").decode<Map<Text, LineNumber>>() {
         in_outline = parse_line_number(key) else fail BadLine {}
-        @current_entry().outlined_lines.push(OutlinedLine { in_outline, in_caller })
+        position = OutlinedLine { in_outline, in_caller }
+        @with_current_entry((edit entry) => entry.outlined_lines.push(position))
       }
     }
     else => {}
@@ -188,11 +205,12 @@ fn Reader.current_class(self) -> edit Class fails BadLine {
   @classes.value_at(@classes.size - 1)
 }
 
-fn Reader.current_entry(self) -> edit Entry fails BadLine {
+fn Reader.with_current_entry<T>(edit self, action: fn(edit Entry) -> T) -> T fails BadLine {
   short_name = @previous_method else fail BadLine {}
   edit entries =
     @current_class().methods.get(short_name) else panic("the previous method is listed")
-  entries.last() else panic("the previous method has an entry")
+  edit entry = entries.last() else panic("the previous method has an entry")
+  action(edit entry)
 }
 
 fn Reader.origin_on(self, line: MethodLine) -> edit Origin? {
