@@ -1,5 +1,7 @@
 // Sums a crash up in a key that similar crashes share, whichever build they come from.
 
+part grouping_spec
+
 import codec
 import json { Json }
 import sha256
@@ -27,6 +29,13 @@ data Thrown is Json { exception: Text?, calls: List<Text> }
 type Section { exception: Text? = none, frames: List<read ResolvedLine> = [] }
 
 pub fn summarize(lines: [ResolvedLine], mapping: Mapping) -> Summary {
+  claim result.key.size == 32
+  claim any chain: List<Thrown> {
+    describes(chain, crash_of(meanings_of(lines, mapping)).stacks())
+      and result.key == codec.hex(sha256.sha256(json.encode(chain))[..16])
+      and result.exception == chain[0].exception
+  }
+
   chain = sections_of(lines, mapping).map(section => {
     Thrown { exception: section.exception, calls: top_calls(section.frames) }
   })
@@ -39,9 +48,16 @@ pub fn summarize(lines: [ResolvedLine], mapping: Mapping) -> Summary {
 // stacks of other threads, which differ between occurrences of one crash.
 fn sections_of(lines: [ResolvedLine], mapping: Mapping) -> List<Section> {
   claim result.size > 0
+  claim stacks_in(result) == crash_of(meanings_of(lines, mapping)).stacks()
 
   var sections: List<Section> = [Section {}], is_in_stack = true
-  for line in lines {
+  for done, line in lines {
+    spec crash = crash_of(meanings_of(lines, mapping)[..done])
+
+    invariant stacks_in(sections) == crash.stacks() and is_in_stack == not crash.has_ended
+
+    prove crash_of(meanings_of(lines, mapping)[..done + 1])
+      == crash.with_line(meaning_of(line, mapping))
     edit section = sections[sections.size - 1]
     if line.frame is not none {
       if is_in_stack { section.frames.push(line) }
@@ -88,14 +104,23 @@ fn exception_in(line: [u8], mapping: Mapping) -> Text? {
 // The platform's frames vary with its version, so they count only in a stack with none of the
 // app's.
 fn top_calls(frames: [read ResolvedLine]) -> List<Text> {
+  spec all = frames.map(line => calls_on(line))
+
+  claim result == top_five(all)
+
   var calls = List<Text>()
-  for line in frames {
+  for done, line in frames {
+    invariant calls == mapped_in(all[..done])
+
+    prove mapped_in(all) == mapped_in(all[..done]) + mapped_in(all[done..])
     if calls.size >= calls_in_key { break }
     calls.append(call_names(line.readings))
   }
 
   if calls.is_empty() {
-    for line in frames {
+    for done, line in frames {
+      invariant calls == unmapped_in(all[..done])
+
       if line.readings.is_empty() and line.frame is some(frame) and not is_accessor(frame.method) {
         calls.push("{frame.class}.{frame.method}")
       }
@@ -108,18 +133,42 @@ fn top_calls(frames: [read ResolvedLine]) -> List<Text> {
 
 // An inlined call counts like any other. An ambiguous frame counts once, for all its readings.
 fn call_names(readings: [Reading]) -> List<Text> {
-  var choices = readings.map(reading => {
-    reading.filter_map(call => if is_added_by_compiler(call) { none } else { copy call.name })
-  })
+  claim result == counted(readings)
 
-  choices.sort()
-  choices.dedup()
-
+  choices = choices_in(readings)
   match choices {
     [] => []
     [names] => names
     else => [choices.map(names => names.join(" ")).join("|")]
   }
+}
+
+fn choices_in(readings: [Reading]) -> List<List<Text>> {
+  claim result.strictly_sorted((a, b) => a < b)
+  claim every reading in readings { result.has(written(reading)) }
+  claim every names in result {
+    any reading in readings { names == written(reading) }
+  }
+
+  var choices = readings.map(reading => written_names(reading))
+  choices.sort()
+  prove choices.sorted((a, b) => a < b)
+  choices.dedup()
+  prove every j in 0..choices.size {
+    every i in 0..j { choices[i] < choices[j] }
+  }
+
+  prove every j in 0..choices.size {
+    every i in 0..j { not (choices[j] < choices[i]) }
+  }
+
+  choices
+}
+
+fn written_names(reading: Reading) -> List<Text> {
+  claim result == written(reading)
+
+  reading.filter_map(call => if is_added_by_compiler(call) { none } else { copy call.name })
 }
 
 fn is_added_by_compiler(call: Call) -> Bool {

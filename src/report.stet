@@ -61,6 +61,8 @@ pub fn restore(report: [u8], mapping: Mapping) -> Restored {
       and restores_frames(report.split_inclusive('\n'), parts, mapping)
   }
 
+  claim result.summary == summarize(resolve_lines(report.split_inclusive('\n'), mapping), mapping)
+
   lines = resolve_lines(report.split_inclusive('\n'), mapping)
   parts = lines.map(line => restore_line(line, mapping))
   spec frames = frames_on(report.split_inclusive('\n'))
