@@ -7,6 +7,14 @@
 2. **Should a reading that has only the compiler's methods make a frame ambiguous in a key?** It does, as
    an empty reading. So a frame that may be `post` or `access$000` doesn't group with plain `post`, though
    the accessor's number makes no difference. Stored keys treat lambdas that way, and the rest follow.
+3. **Should an exception with no stack take the frames below it?** It does, even a suppressed exception's
+   or a later thread's, so one such crash can get many keys. A later thread's `Caused by:` counts too.
+4. **Should a header be taken for the exception?** `id: 7` is, in a build where `id` is the short name
+   of a class that ends in `Exception` or `Error`. That build's crashes then get that exception, and other keys.
+5. **Should a class of the app count if its mapping leaves it out?** It's taken for the platform's, so a
+   class that keeps its name, and that only some builds list, gives two keys.
+
+The last two break rule 6. But mending any of these would change stored keys, which rule 9 forbids.
 
 ## Rules that must always hold
 1. No part of a report is ever decoded with any mapping but its own build's.
@@ -17,7 +25,7 @@
 4. A pause loses nothing, repeats nothing and lets nothing overtake the waiting report.
 5. What comes out doesn't depend on how the stream was cut into chunks.
 6. A crash that reads the same gets the same key, whatever its build, short names and line numbers.
-   The one exception is a method that only some builds mark as synthesized.
+   The one exception is a method that only some builds mark as synthesized. See questions 4 and 5.
 7. No report and no mapping, however damaged, crashes the backend.
 8. A whole report comes out with the same text, status, exception and key, whatever came before it in
    the stream and wherever that was cut off.
@@ -67,6 +75,7 @@ Keys
 - Only a restored report has a key, which is 32 hex digits.
 - A key covers the first stack and each unindented `Caused by:`, by exception class and top five calls.
 - Messages, lines, suppressed exceptions, later threads and the compiler's own methods don't count.
+  Question 3 has the cases in which a suppressed exception or a later thread does.
 - The compiler's own methods use up none of the five calls. They are the marked ones, accessors
   (`access$` and then only digits), and any whose class or name has `$$ExternalSynthetic`,
   `$$InternalSynthetic`, `$$Lambda$`, `$r8$lambda$` or `-$$Nest$`.

@@ -43,6 +43,18 @@ test "a marked method's name doesn't split a key, and what was inlined into it c
   expect crash("\tat a.q.run(SourceFile:2)\n", fourth_table).key == key_of_post
 }
 
+test "each kind of name that the compiler makes up is left out" {
+  name = each(
+    "App$$ExternalSyntheticOutline0.m",
+    "App$$InternalSyntheticLambda$1$9f$0.run",
+    "App$$Lambda$1.run",
+    "App.$r8$lambda$Xy",
+    "App.-$$Nest$mpost",
+  )
+  report = crash("{post}\tat z.z()\n", "{third_table}\nApp -> z:\nvoid {name}() -> z")
+  expect report.key == key_of_post and report.text.contains("at {name}(")
+}
+
 test "a marked method's overload counts" {
   expect crash("{post}\tat a.a.c(SourceFile:1)\n", third_table).key == key_of_post
 }

@@ -1,0 +1,155 @@
+// Draws a crash in the terms of the source, and prints it as a drawn build would. The key and the
+// exception are worked out from the crash alone, so they're the same for every build.
+
+import codec
+import json
+import sha256
+
+import ./host { begin, end, run }
+
+table Class | readable: Str           | is_mapped: Bool | is_named_as_exception: Bool {
+  no_funds  | "bank.NoFundsException" | true            | true
+  corrupt   | "bank.LedgerError"      | true            | true
+  declined  | "bank.Declined"         | true            | false
+  io        | "java.io.IOException"   | false           | true
+  throwable | "java.lang.Throwable"   | false           | false
+}
+
+// The first three are the app's, `wrapper` is the compiler's, and the rest are the platform's.
+type Method = post | undo | audit | wrapper | draw | layout
+
+data Stack { class: Class, methods: List<Method>, is_elided: Bool } where methods.size <= 8
+
+data Thrown { stack: Stack, has_message: Bool, suppressed: Stack? }
+
+data Crash {
+  // A header that has nothing but this class's name.
+  mentioned: Class?,
+  names_thread: Bool,
+  first: Thrown,
+  causes: List<Thrown>,
+  later_thread: List<Method>,
+} where causes.size <= 6 and later_thread.size <= 8
+
+data Build { number: u8, first_line: u16, inlines: [Bool; 8], shares_names: Bool, is_cr_lf: Bool }
+
+fn Method.is_mapped(self) -> Bool { self is not :draw | :layout }
+
+fn Method.readable(self) -> Text {
+  match self {
+    :post | :undo | :audit => "bank.App.{@name}"
+    :wrapper => "bank.App.$r8$lambda$"
+    :draw | :layout => "android.View.{@name}"
+  }
+}
+
+// Writes a report and its mapping together. Each frame gets an entry of its own.
+type Printer { build: Build, report: Text = "", entries: Text = "", line: Int }
+
+fn Printer.short_name(self, class: Class) -> Text {
+  if class.is_mapped { "p.e{(Int(class) + @build.number) % 3}" } else { class.readable }
+}
+
+fn Printer.mapping(self) -> Text {
+  classes = Class.all.filter(class => class.is_mapped)
+  classes.map(class => "{class.readable} -> {@short_name(class)}:\n").join("")
+    + "bank.App -> c{@build.number}:\n{@entries}"
+}
+
+fn Printer.add_frames(edit self, methods: [Method], indent: Str) {
+  for at, method in methods {
+    if not method.is_mapped() {
+      @report.add("{indent}at {method.readable()}(View.java:{@line})\n")
+      continue
+    }
+
+    name = method.readable() + if method == :wrapper { "{@build.number}" } else { "" }
+    short_name = if @build.shares_names { "m" } else { "m{@line}" }
+    @entries.add(" {@line}:{@line}:void {name}():{@line + at} -> {short_name}\n")
+    is_inlined = @build.inlines[at] and methods.get(at + 1) is some(caller) and caller.is_mapped()
+    if not is_inlined {
+      @report.add("{indent}at c{@build.number}.{short_name}(SourceFile:{@line})\n")
+      @line += 1
+    }
+  }
+}
+
+fn Printer.add_stack(edit self, heading: Str, stack: Stack, message: Str, indent: Str) {
+  @report.add("{indent}{heading}{@short_name(stack.class)}{message}\n")
+  @add_frames(stack.methods, "{indent}\t")
+  if stack.is_elided { @report.add("{indent}\t... {@build.number} more\n") }
+}
+
+fn Printer.add_thrown(edit self, heading: Str, thrown: Thrown) {
+  message = if thrown.has_message { ": java.lang.Error: code {@build.number}" } else { "" }
+  @add_stack(heading, thrown.stack, message, indent: "")
+  if thrown.suppressed is some(stack) {
+    @add_stack("Suppressed: ", stack, message, indent: "\t")
+    @add_stack("Caused by: ", stack, message, indent: "\t")
+  }
+}
+
+fn printed(crash: Crash, build: Build) -> Printer {
+  var printer = Printer { build, line: build.first_line }
+  printer.report.add("{begin}Build: {build.number}\nDevice: Pixel\nos.name: Linux\n")
+  if crash.mentioned is some(class) { printer.report.add("{printer.short_name(class)}\n") }
+  printer.add_thrown(
+    if crash.names_thread { `Exception in thread "io: 1" ` } else { "" },
+    crash.first,
+  )
+  for cause in crash.causes { printer.add_thrown("Caused by: ", cause) }
+
+  printer.report.add("\nThread 2:\n")
+  printer.add_frames(crash.later_thread, "\t")
+  printer.report.add(end)
+  if build.is_cr_lf { printer.report = printer.report.replace("\n", "\r\n") }
+  printer
+}
+
+fn expected_exception(crash: Crash) -> Text {
+  if crash.mentioned is some(class) and class.is_named_as_exception { return class.readable }
+  crash.first.stack.class.readable
+}
+
+// An exception with no stack at all takes the next one below it. That's an open question in
+// NOTES.md.
+fn counted_methods(thrown: Thrown, below: [Method]) -> List<Method> {
+  for stack in [some(thrown.stack), thrown.suppressed] {
+    if stack is some(own) and (own.is_elided or not own.methods.is_empty()) { return own.methods }
+  }
+
+  below
+}
+
+fn expected_key(crash: Crash) -> Text {
+  var chain = List<Text>()
+  for at, thrown in [crash.first] + crash.causes {
+    exception = if at == 0 { expected_exception(crash) } else { thrown.stack.class.readable }
+    methods = counted_methods(thrown, if at == crash.causes.size { crash.later_thread } else { [] })
+    written = methods.filter(method => method is :post | :undo | :audit)
+    counted = if written.is_empty() {
+      methods.filter(method => method != :wrapper)
+    } else {
+      written
+    }
+
+    calls = counted.first_items(5).map(method => method.readable())
+    chain.push("\{\"exception\":\"{exception}\",\"calls\":{json.encode(calls)}}")
+  }
+
+  codec.hex(sha256.sha256("[{chain.join(",")}]")[..16])
+}
+
+test "a crash has one key and one exception in any two builds" (crash: Crash, builds: [Build; 2]) {
+  // Their numbers differ, so that each is read with its own mapping.
+  first = printed(crash, Build { ..builds[0], number: builds[0].number & 0xfe })
+  second = printed(crash, Build { ..builds[1], number: builds[1].number | 1 })
+  outcome = run(first.report + second.report, build => {
+    if build == "{first.build.number}" { first.mapping() } else { second.mapping() }
+  })
+
+  for at in 0..2 {
+    expect outcome.report(at).exception == expected_exception(crash)
+    expect outcome.report(at).key == expected_key(crash)
+  }
+}
