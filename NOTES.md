@@ -13,13 +13,18 @@
    of a class that ends in `Exception` or `Error`. That build's crashes then get that exception, and other keys.
 5. **Should a class of the app count if its mapping leaves it out?** It's taken for the platform's, so a
    class that keeps its name, and that only some builds list, gives two keys.
+6. **May an outline's mark carry on by the compiled method?** It carries on to the next range if that
+   range's *first* line names the outline. So an outline's range with an inlined call loses the mark, and
+   a method into which the outline was inlined gains it. Either can cost a frame a possible name.
+   The mend is to compare the range's last line, in `read_method`.
 
-The last two break rule 6. But mending any of these would change stored keys, which rule 9 forbids.
+Questions 4 and 5 are breaches of rule 6, and question 6 is one of rule 2. But mending any of these
+would change whole reports' keys, which rule 9 leaves to the owner.
 
 ## Rules that must always hold
 1. No part of a report is ever decoded with any mapping but its own build's.
 2. When several names remain possible, all of them are shown. A neighboring frame rules out only what
-   the mapping shows to be impossible.
+   the mapping shows to be impossible. See question 6.
 3. Text that isn't a recognized frame comes out unchanged and in order. That includes an exception's
    line, whose readable name is given beside the text.
 4. A pause loses nothing, repeats nothing and lets nothing overtake the waiting report.

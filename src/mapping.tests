@@ -130,12 +130,19 @@ test "a bad line is refused by its number" {
     "  2:1:void post() -> a",
     "  1:4294967296:void post() -> a",
     "  1:2:post() -> a",
+    "  1:2:void () -> a",
     "  1:2:void post():x -> a",
     `# {"id":"sourceFile"}`,
     `# {"id":"calls","methods":[]}`,
     `# {"id":"com.android.tools.r8.outline"}`,
   )
   expect Mapping.parse("1.0", "com.bank.Ledger -> a:\n{line}\n") fails :bad_line(2)
+}
+
+test "an outline's call with a bad position is refused" {
+  positions = each(`{"x":4}`, `{"1":-4}`, `{"4294967296":4}`, `[4]`)
+  fact = `# {"id":"com.android.tools.r8.outlineCallsite","positions":` + positions + "}"
+  expect entries_of("1:1:void post() -> a\n{fact}") fails :bad_line(3)
 }
 
 expect Mapping.parse("1.0", "  void post() -> a") fails :bad_line(1)

@@ -6,6 +6,7 @@ const bank = """
   com.bank.Money -> a.b:
   # \{"id":"sourceFile","fileName":"Currency.kt"}
       long round() -> a
+  com.bank.$Proxy1 -> a.c:
   """
 
 fn restored(body: [u8]) -> List<u8> {
@@ -47,6 +48,12 @@ test "a frame keeps its indent, module and line ending" {
 test "a location that already makes sense is kept" {
   expect restored("at a.a.a(Ledger.kt:1)").utf8() == "at com.bank.Ledger$Book.post(Ledger.kt:40)"
   expect restored("at a.b.a(Native Method)").utf8() == "at com.bank.Money.round(Native Method)"
+}
+
+test "a file is named after its outermost class, unless the mapping names it" {
+  expect restored("at a.a.a({each("Ledger", "Book.kt")}:1)").ends_with("(Ledger.java:40)")
+  expect restored("at a.b.a(Money.java:1)").ends_with("(Currency.kt:1)")
+  expect restored("at a.c.run()").utf8() == "at com.bank.$Proxy1.run($Proxy1.java)"
 }
 
 test "bytes that aren't text pass through" {
