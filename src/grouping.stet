@@ -112,7 +112,6 @@ fn top_calls(frames: [read ResolvedLine]) -> List<Text> {
   for done, line in frames {
     invariant calls == mapped_in(all[..done])
 
-    prove mapped_in(all) == mapped_in(all[..done]) + mapped_in(all[done..])
     if calls.size >= calls_in_key { break }
     calls.append(call_names(line.readings))
   }
@@ -156,10 +155,6 @@ fn choices_in(readings: [Reading]) -> List<List<Text>> {
   choices.dedup()
   prove every j in 0..choices.size {
     every i in 0..j { choices[i] < choices[j] }
-  }
-
-  prove every j in 0..choices.size {
-    every i in 0..j { not (choices[j] < choices[i]) }
   }
 
   choices

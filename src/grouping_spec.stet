@@ -126,8 +126,5 @@ pub proof fn same_names_count_the_same(a: [Reading], b: [Reading]) {
 
   claim counted(a) == counted(b)
 
-  prove every names in choices_in(a) { choices_in(b).has(names) }
-  prove every names in choices_in(b) { choices_in(a).has(names) }
-
   same_members_sorted(choices_in(a), choices_in(b), (x, y) => x < y)
 }

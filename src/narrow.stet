@@ -104,7 +104,6 @@ fn narrow(stack: [Candidates]) -> List<Candidates>? {
   }
 
   for i in reverse 1..kept.size {
-    invariant kept.size == stack.size and every k in 0..stack.size { is_part(kept[k], stack[k]) }
     invariant every truth: List<Entry?> {
       if is_possible(truth, stack) { is_possible(truth, kept) }
     }

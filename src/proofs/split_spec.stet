@@ -29,10 +29,7 @@ pub proof fn pushed_up_to_line_break(split: Split, bytes: [u8], at: Int) {
     == Split { ..split, line: split.line + bytes[..at + 1] }.line_closed().pushed(bytes[at + 1..])
 
   pushed_within_line(split, bytes[..at])
-  prove split.pushed(bytes[..at + 1])
-    == Split { ..split, line: split.line + bytes[..at + 1] }.line_closed()
   chunks_make_no_difference(split, bytes[..at + 1], bytes[at + 1..])
-  prove bytes[..at + 1] + bytes[at + 1..] == bytes
 }
 
 proof fn finishes_behind(split: Split, waiting: [Part], rest: [u8]) {
@@ -53,12 +50,6 @@ proof fn pushed_line(split: Split, line: [u8]) {
 proof fn ending_is_trimmed(before: [u8], marker: [u8], ending: [u8]) {
   require marker == begin or marker == end, is_line_ending(ending)
   claim (before + (marker + ending)).trim_end_chars(spaces) == before + marker
-
-  line = before + (marker + ending)
-  size = before.size + marker.size
-  prove line[size - 1] == '='
-  prove every i in size..line.size { spaces.has(line[i]) }
-  prove line.skip_back(spaces) == size
 }
 
 proof fn begin_line_finishes(split: Split, ending: [u8]) {
@@ -66,11 +57,8 @@ proof fn begin_line_finishes(split: Split, ending: [u8]) {
   claim split.pushed(begin + ending)
     == Split { parts: split.finished().parts, report: begin + ending }
 
-  line = split.line + (begin + ending)
   pushed_line(split, begin + ending)
   ending_is_trimmed(split.line, begin, ending)
-  prove marker_at(line, begin) == split.line.size
-  prove line[..split.line.size] == split.line and line[split.line.size..] == begin + ending
 }
 
 proof fn end_line_closes(split: Split, ending: [u8]) {
@@ -83,12 +71,8 @@ proof fn end_line_closes(split: Split, ending: [u8]) {
 
   claim split.pushed(end + ending) == Split { parts: split.parts + [part] }
 
-  line = split.line + (end + ending)
   pushed_line(split, end + ending)
   ending_is_trimmed(split.line, end, ending)
-  prove marker_at(line, end) == split.line.size
-  prove (split.line + end)[split.line.size + 9] != begin[8]
-  prove marker_at(line, begin) is none
 }
 
 proof fn plain_lines_join_report(report: [u8], lines: [[u8]]) {
