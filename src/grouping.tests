@@ -84,3 +84,20 @@ test "the exception is told from the headers before it" {
 
 expect summary_of("java.lang.Error: x;e: in the message;at a.a(:1)").exception == "java.lang.Error"
 expect summary_of("Device: Pixel;os.name: Linux;at a.a(:1);e: too late").exception is none
+
+test "a class outside the mapping has a package, a capital and no space" {
+  (line, exception) = each<(Str, Text?)>(
+    ("java.lang.AssertionError: x", "java.lang.AssertionError"),
+    ("  java.util.zip.ZipException", "java.util.zip.ZipException"),
+    ("Sent by com.bank.App", none),
+    ("java.lang.error", none),
+    ("Error: x", none),
+    (`Exception in thread "main java.lang.Error`, none),
+  )
+  expect summary_of("{line};at a.a(:1)").exception == exception
+}
+
+test "a message that only looks like the end of a stack doesn't end it" {
+  expect key_of("e: short;{each("... and so on", "needs 3 more")};at a.a(:1)")
+    == key_of("e;at a.a(:1)")
+}

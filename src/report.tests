@@ -7,6 +7,7 @@ const bank = """
   # \{"id":"sourceFile","fileName":"Currency.kt"}
       long round() -> a
   com.bank.$Proxy1 -> a.c:
+  com.bank.Ledger$Book$1 -> a.d:
   """
 
 fn restored(body: [u8]) -> List<u8> {
@@ -54,6 +55,7 @@ test "a file is named after its outermost class, unless the mapping names it" {
   expect restored("at a.a.a({each("Ledger", "Book.kt")}:1)").ends_with("(Ledger.java:40)")
   expect restored("at a.b.a(Money.java:1)").ends_with("(Currency.kt:1)")
   expect restored("at a.c.run()").utf8() == "at com.bank.$Proxy1.run($Proxy1.java)"
+  expect restored("at a.d.run()").ends_with("(Ledger.java)")
 }
 
 test "bytes that aren't text pass through" {
