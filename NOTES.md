@@ -63,6 +63,7 @@ Mappings
   inlined caller. Any other is an alternative to it.
 - Of R8's comments, only `sourceFile`, `outline`, `outlineCallsite` and `synthesized` are used. So
   `rewriteFrame` removes no frame, and the compiler's own methods stay in the text.
+- A comment that isn't JSON is skipped. One of a known kind whose fields are wrong is a bad line.
 - A `synthesized` mark belongs to the method on the line above, not counting comments and blank lines.
   In that class's part of the mapping, it covers each line with the same method, return type and
   parameters. It doesn't cover calls that were inlined into the method. Anywhere else, it's ignored.

@@ -89,27 +89,41 @@ Only a build's own marks can be known, so a method that's marked in one build al
 NOTES.md has the finer rules.
 
 ## What's proved and what's tested
-Proved, for all input:
-- A report is only restored with a mapping that was supplied for the build that all its `Build:`
-  lines name, and only if each of those has its line break. Any other report comes out unchanged.
-  Reading the name from a `Build:` line is only tested.
-- Every report starts with a begin marker, with nothing before it. That every marker is found, and
-  where a report ends, are only tested.
-- Every byte that's pushed is either still held or has been handed out once, in order, as a line or
-  as a report's original. A pause, a skip or a refused mapping doesn't change that.
-- In a restored report, each line that isn't a recognized frame is unchanged and in its place.
-  Which lines are recognized is only tested.
-- An entry whose range holds a frame's line is a candidate, and with no line, every entry of that
-  name is. Neighbors never take away a frame's last candidate. If a choice of candidates fits the
-  lists of calls throughout the report, its names are all among the readings. Looking up a short
-  name, following a call of an outline and printing the readings are only tested.
-- The library's own code can't panic, except by running out of memory or at three lookups in the
-  mapping reader, which are checked at run time. Go would then get an error, and the Restorer would close.
+These are proved for all input. Each says where its proof stops.
+- **Builds.** A report is only restored with a mapping that was supplied for the build that all its
+  `Build:` lines name, and only if each of those has its line break. Such a report waits for that
+  mapping, and is restored unless you skip it. Any other comes out unchanged, with no key or exception,
+  and with the status that says why. Which mapping is dropped to make room is only tested.
+- **Where reports end.** Every report starts with a begin marker. Nothing crosses a begin marker, or
+  the end of an end marker's line, wherever an upload broke off. A report with no other marker in it
+  comes out in one piece. The pieces are the same however the stream is cut into chunks, and whenever
+  you call `Next`. A restored report depends only on its own bytes and its mapping.
+- **Pauses.** Every byte that's pushed is either still held or has been handed out once, in order, as
+  a line or as a report's original. A pause, a skip or a refused mapping doesn't change that.
+- **Other text.** A line is taken for a frame just if it's written as src/frame_spec.stet says. In a
+  restored report, every other line is unchanged and in its place, and so is a frame of an unmapped class.
+- **Names.** The text of a frame has every reading that its short names, its line, the lists of calls
+  and an outline's frame leave possible, each with its inlined calls in order. Each name comes from an
+  entry with the frame's short names, or is the frame's own if there's none. The proof starts from the
+  entries that were read, and reading a mapping is only tested. So are file names, the exact source
+  line, and that impossible readings are dropped. Where neighbors contradict the lists of calls, it's
+  proved that each keeps a reading, and only tested that it keeps them all.
+- **Keys.** A key and an exception are made from readable names alone, as src/grouping_spec.stet says.
+  Two reports share them if, line for line, they give the same exceptions and counted calls, whatever
+  their mappings. A frame's source lines and the order of its readings don't count. Reading an
+  exception's class or a `... 3 more` from a line, telling which methods are the compiler's, and the
+  exact JSON that's hashed are only tested. So is that inlining makes no difference to a key.
+- **Damage.** No report or mapping makes the library panic or loop forever. It can still run out of
+  memory, and nothing limits its time: each ambiguous frame grows by all its readings.
 
-Only tested: reading mappings, source lines and file names, grouping keys, that impossible readings
-are dropped, that chunk sizes and earlier uploads make no difference to a report, and the Go package.
-Streams, narrowing and keys are compared with plain models, and test/hosts.sh runs the Go tests, which
-include a 100 MB mapping. The mappings in the tests were written for them, and none came from R8 itself.
+The Go package is only tested. test/hosts.sh runs its tests, which include damaged input and a 100 MB
+mapping. The number that you pass to `New` is checked at run time.
+
+Streams, mappings, narrowing and keys are also compared with plain models, and one of those prints a drawn
+crash in two drawn builds. tests/stored_keys.tests has keys that mustn't change. The mappings in the tests
+were written for them, and none came from R8 itself.
+
+NOTES.md begins with the known cases in which one crash gets several keys, or an outline's mark is misread.
 
 The library trusts that the table which you supply for a build is that build's, and that its lists
 of calls are complete.
