@@ -91,8 +91,13 @@ fn Splitter.close_line(edit self) {
   }
 
   prove @split() == after_line
+
+  // Without these two steps about `held`, its proof needs the longer search.
+  prove @held() + markers.flat_map(marker => marker) == (old self).held()
   spec all_markers = markers
   for done, marker in take markers {
+    // The markers that are left are all that isn't held.
+    invariant @held() + all_markers[done..].flat_map(each => each) == (old self).held()
     invariant @split().begun_by_each(all_markers[done..]) == (old self).split().line_closed()
 
     @close_report()
