@@ -118,14 +118,11 @@ fn origin_of(call: Call, lines: SourceLines, class: Str) -> Origin {
   }
 }
 
-fn expected_entries(members: [Member], class: Str) -> List<Entry> {
-  var entries = List<Entry>(), outline: Call? = none
-  for member in members {
-    compiled = member.inlined_into().last()?.0 else member.call
+fn Member.compiled(self) -> Call { @inlined_into().last()?.0 else @call }
 
-    // An outline's mark carries on by a range's first line, and not by the method that was
-    // compiled. That's an open question in NOTES.md.
-    outline = if member.is_outline or outline == member.call { compiled } else { none }
+fn expected_entries(members: [Member], class: Str) -> List<Entry> {
+  var entries = List<Entry>()
+  for member in members {
     callers = member.inlined_into().map(((call, line)) => origin_of(call, :fixed(line), class))
     entries.push(Entry {
       range: member.range,
@@ -135,7 +132,7 @@ fn expected_entries(members: [Member], class: Str) -> List<Entry> {
       } else {
         member.lists_of_calls.flat_map(methods => names_of(methods))
       },
-      is_outline: outline is not none,
+      is_outline: members.any(other => other.is_outline and other.compiled() == member.compiled()),
       outlined_lines: member.positions.map((in_outline, in_caller) => OutlinedLine {
         in_outline,
         in_caller,
