@@ -13,18 +13,14 @@
    of a class that ends in `Exception` or `Error`. That build's crashes then get that exception, and other keys.
 5. **Should a class of the app count if its mapping leaves it out?** It's taken for the platform's, so a
    class that keeps its name, and that only some builds list, gives two keys.
-6. **May an outline's mark carry on by the compiled method?** It carries on to the next range if that
-   range's *first* line names the outline. So an outline's range with an inlined call loses the mark, and
-   a method into which the outline was inlined gains it. Either can cost a frame a possible name.
-   The mend is to compare the range's last line, in `read_method`.
 
-Questions 4 and 5 are breaches of rule 6, and question 6 is one of rule 2. But mending any of these
-would change whole reports' keys, which rule 9 leaves to the owner.
+Questions 4 and 5 are breaches of rule 6. But mending any of these would change whole reports' keys,
+which rule 9 leaves to the owner.
 
 ## Rules that must always hold
 1. No part of a report is ever decoded with any mapping but its own build's.
 2. When several names remain possible, all of them are shown. A neighboring frame rules out only what
-   the mapping shows to be impossible. See question 6.
+   the mapping shows to be impossible.
 3. Text that isn't a recognized frame comes out unchanged and in order. That includes an exception's
    line, whose readable name is given beside the text.
 4. A pause loses nothing, repeats nothing and lets nothing overtake the waiting report.
@@ -64,6 +60,7 @@ Mappings
 - Of R8's comments, only `sourceFile`, `outline`, `outlineCallsite` and `synthesized` are used. So
   `rewriteFrame` removes no frame, and the compiler's own methods stay in the text.
 - A comment that isn't JSON is skipped. One of a known kind whose fields are wrong is a bad line.
+- An `outline` mark covers every entry with the same short name and the same compiled method's name.
 - A `synthesized` mark belongs to the method on the line above, not counting comments and blank lines.
   In that class's part of the mapping, it covers each line with the same method, return type and
   parameters. It doesn't cover calls that were inlined into the method. Anywhere else, it's ignored.

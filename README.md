@@ -123,7 +123,7 @@ Streams, mappings, narrowing and keys are also compared with plain models, and o
 crash in two drawn builds. tests/stored_keys.tests has keys that mustn't change. The mappings in the tests
 were written for them, and none came from R8 itself.
 
-NOTES.md begins with the known cases in which one crash gets several keys, or an outline's mark is misread.
+NOTES.md begins with the known cases in which one crash gets several keys.
 
 The library trusts that the table which you supply for a build is that build's, and that its lists
 of calls are complete.

@@ -63,7 +63,22 @@ pub fn Mapping.parse(build: Str, contents: [u8]) -> Mapping fails InvalidMapping
 
   if reader.classes.is_empty() { fail :no_classes }
   reader.close_class()
-  Mapping { build, classes: reader.classes, source_files: reader.source_files }
+  var mapping = Mapping { build, classes: reader.classes, source_files: reader.source_files }
+  for _, edit class in mapping.classes {
+    for _, edit entries in class.methods { spread_outline_marks(edit entries) }
+  }
+
+  mapping
+}
+
+// R8 marks just one range of an outline.
+fn spread_outline_marks(edit entries: [Entry]) {
+  var outlines = Set<Text>()
+  for entry in entries {
+    if entry.is_outline { outlines.add(entry.method()) }
+  }
+
+  for edit entry in entries { entry.is_outline = outlines.has(entry.method()) }
 }
 
 type BadLine {}
@@ -154,9 +169,7 @@ fn Reader.read_method(edit self, description: Str, short_name: Str) {
   if is_caller and edit entries.last() is some(inlined) and inlined.range == range {
     inlined.origins.push(origin)
   } else {
-    // R8 marks only the first range of an outline.
-    is_outline = entries.last() is some(last) and last.is_outline and last.method() == origin.name
-    entries.push(Entry { range, origins: [origin], is_outline })
+    entries.push(Entry { range, origins: [origin] })
   }
 
   entry_at = entries.size - 1

@@ -56,22 +56,3 @@ test "a header that's an exception's short name is taken for the exception" {
 test "a class that a mapping leaves out doesn't count, though it reads the same" {
   expect key_of("e;at Bank.post(Bank.java:7);at a.a(:2)") == key_of("e;at a.a(:2)")
 }
-
-test "an outline's mark carries on by the first line of the next range, even if that's inlined" {
-  (inlined, compiled, narrows) = each(("round", "outline", false), ("outline", "round", true))
-  mapping = """
-    App$$ExternalSyntheticOutline0 -> b:
-        1:1:void outline():0 -> a
-        # \{"id":"com.android.tools.r8.outline"}
-        2:2:void {inlined}():1 -> a
-        2:2:void {compiled}():1 -> a
-    App -> a:
-        4:4:void pay():10 -> a
-        5:5:void check():20 -> a
-        5:5:void pay():11 -> a
-        9:9:void pay():0 -> a
-        # \{"id":"com.android.tools.r8.outlineCallsite","positions":\{"1":4,"2":5}}
-    """
-  alone = if narrows { "at a.a(:5)" } else { "at a.a(:9)" }
-  expect key_of("at b.a(:2);at a.a(:9)", mapping) == key_of(alone, mapping)
-}
