@@ -67,6 +67,19 @@ test "a build's name with no line break after it isn't trusted" {
   expect outcome.events == [:report(unchanged), :report(alone(whole)), :report(unchanged)]
 }
 
+test "what's left of an exception's name isn't taken for another class" {
+  // The first may have been "a.bc".
+  cut = "{begin}Build: 1\n{each("a.b", "java.lang.IllegalSt")}"
+  expect run(cut + each("", whole), table_of).report(0).exception is none
+}
+
+test "what's left of a cause's name doesn't group it with another class" {
+  start = "{begin}Build: 1\njava.lang.Error\n{post}Caused by: "
+  expect alone("{start}a.b").key == alone(start).key
+  expect alone("{start}a.b:").key == alone("{start}a.b\n").key
+  expect alone("{start}a.b:").key != alone(start).key
+}
+
 test "a frame that was cut off doesn't take the line number of one that lands on its line" {
   torn = "{begin}Build: 1\n{post[..each(2..post.size)]}\tat a.b.c(SourceFile:3)\n{end}"
   expect alone(torn).text.utf8() == torn
