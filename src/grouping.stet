@@ -94,6 +94,13 @@ fn without_thread(line: [u8]) -> [u8] {
 // "java.lang.Error", so that a header such as "Device: Pixel" or "os.name: Linux" isn't taken for
 // one.
 fn exception_in(line: [u8], mapping: Mapping) -> Text? {
+  // No bytes that a cut took off this line could have made it name another class.
+  claim every lost: List<u8> {
+    if result is not none and not line.ends_with("\n") {
+      (line + lost).cut(':').0 == line.cut(':').0
+    }
+  }
+
   name = try line.cut(':').0.trim().utf8()
   if mapping.classes.get(name) is some(class) { return class.name }
 

@@ -153,3 +153,14 @@ test "a crash has one key and one exception in any two builds" (crash: Crash, bu
     expect outcome.report(at).key == expected_key(crash)
   }
 }
+
+test "no cut gives a report an exception that it didn't name" (crash: Crash, build: Build) {
+  printer = printed(crash, build)
+  named = [crash.mentioned, crash.first.stack.class].filter_map(class => class?.readable)
+
+  // The exception is within the first seven lines.
+  for size in begin.size + 1..printer.report.lines()[..7].sum(line => line.size + 1) {
+    report = run(printer.report.bytes[..size], _ => printer.mapping()).report(0)
+    if report.exception is some(exception) { expect named.has(exception) }
+  }
+}
