@@ -88,3 +88,4 @@ Keys
 - An ambiguous frame counts as the set of its readings, so it doesn't group with any one of them.
 - The exception is the first class named before the frames that ends in `Exception` or `Error`, or
   else the last class named there.
+- A class's name with neither a colon nor a line break after it may have been cut off, so it names nothing.

@@ -101,7 +101,10 @@ fn exception_in(line: [u8], mapping: Mapping) -> Text? {
     }
   }
 
-  name = try line.cut(':').0.trim().utf8()
+  (head, message) = line.cut(':')
+  if message is none and not line.ends_with("\n") { return none }
+
+  name = try head.trim().utf8()
   if mapping.classes.get(name) is some(class) { return class.name }
 
   simple_name = try name.cut_last('.').1
