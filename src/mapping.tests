@@ -139,6 +139,19 @@ test "a bad line is refused by its number" {
   expect Mapping.parse("1.0", "com.bank.Ledger -> a:\n{line}\n") fails :bad_line(2)
 }
 
+test "a damaged line doesn't swallow a method" {
+  line = each(
+    "1:3:void postlong):40:42 -> a",
+    "long balance -> a    1:3:void post(long):40:42 -> a",
+    "1:3:void post(long):40:42 -> acom.bank.Money -> b:",
+    "1:3:void post(long):40:42 -> a  {mark}",
+  )
+  expect entries_of("{line}\n4:5:void undo() -> a") fails :bad_line(2)
+}
+
+// Kotlin allows spaces in a name.
+expect names_in("int my count -> my count\nvoid my post() -> a") == [["com.bank.Ledger.my post"]]
+
 test "an outline's call with a bad position is refused" {
   positions = each(`{"x":4}`, `{"1":-4}`, `{"4294967296":4}`, `[4]`)
   fact = `# {"id":"com.android.tools.r8.outlineCallsite","positions":` + positions + "}"
