@@ -166,3 +166,17 @@ test "a table that has lost any line's short name is refused" (classes: [Class; 
   lines[at] = lines[at].cut_text(" -> ").0 + each("", " -> ")
   expect Mapping.parse("1", lines.join("\n")) fails InvalidMapping.bad_line(at + 1)
 }
+
+test "a table that has lost a parenthesis or a line break is refused" (classes: [Class; 2]) {
+  contents = table_of(classes) + "# The end.\n"
+  lines = contents.split_inclusive('\n').filter(line => not line.is_blank())
+  for at, line in lines {
+    // A comment may hold anything, so what it swallows can't be noticed.
+    if line.has('#') { continue }
+    for lost in ["(", ")", "\n"] {
+      if not line.contains(lost) { continue }
+      damaged = lines[..at].join("") + line.replace(lost, "") + lines[at + 1..].join("")
+      expect Mapping.parse("1", damaged) fails InvalidMapping.bad_line(at + 1)
+    }
+  }
+}
