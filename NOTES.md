@@ -53,6 +53,7 @@ Reports
 
 Mappings
 - A mapping is refused if it has a bad line, a class's short name twice, or no classes. The pause goes on.
+- A line is bad if it has lost a parenthesis, or if another entry or a comment has run into it.
 - A mapping is only taken for the build that the stream is waiting for.
 - A skip covers one report, and the next report of that build asks again.
 - An entry that repeats the short name and range of the one above, and gives one source line, is its

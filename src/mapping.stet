@@ -124,9 +124,13 @@ fn Reader.read_line(edit self, line: Str) {
   if text.strip_prefix("#") is some(comment) { return @read_comment(comment.trim()) }
 
   (left, some(right)) = text.cut_text(" -> ") else fail BadLine {}
+
+  // If a line break was lost, the next entry or comment would pass for part of the short name.
+  if right.contains(" -> ") or (right.has('#') and not left.has('#')) { fail BadLine {} }
+
   if right.strip_suffix(":") is some(short_name) {
     @read_class(left, short_name)
-  } else if left.has('(') {
+  } else if left.has('(') or left.has(')') {
     @read_method(left, right)
   } else if left.has(' ') and not @classes.is_empty() {
     @previous_method = none  // This is a field, which no frame names.
