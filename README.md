@@ -49,6 +49,11 @@ A report is held in memory until it ends, so limit the size of uploads. A 100 MB
 about half a second and takes about 300 MB. If such mappings are often swapped, glibc may hold on to
 twice as much, which `MALLOC_ARENA_MAX=1` avoids. One core restores about a million frames a second.
 
+Each frame grows by all its readings, so even a small upload can ask for gigabytes. A report may take
+1 GiB to restore, or what you pass to `LimitReportMemory`, and Go then copies its text. A report that
+needs more gives `ErrOutOfMemory`. That closes the Restorer and loses the input that it held, so keep
+an upload until its reports have come out. Nothing limits the time that a report takes.
+
 ## Formats
 **A report** stands between these markers, and names its build on a line of its own:
 
@@ -113,8 +118,8 @@ These are proved for all input. Each says where its proof stops.
   their mappings. A frame's source lines and the order of its readings don't count. Reading an
   exception's class or a `... 3 more` from a line, telling which methods are the compiler's, and the
   exact JSON that's hashed are only tested. So is that inlining makes no difference to a key.
-- **Damage.** No report or mapping makes the library panic or loop forever. It can still run out of
-  memory, and nothing limits its time: each ambiguous frame grows by all its readings.
+- **Damage.** No report or mapping makes the library panic or loop forever. The proof says nothing of
+  memory or time. The Go package limits a report's memory, which is only tested, and not a mapping's.
 
 The Go package is only tested. test/hosts.sh runs its tests, which include damaged input and a 100 MB
 mapping. The number that you pass to `New` is checked at run time.

@@ -28,9 +28,9 @@ func waitingWith(t *testing.T, table, frames string) *Restorer {
 // Each of the frame's readings repeats its indent, which makes 1.2 GB.
 func TestASmallUploadCannotTakeGigabytes(t *testing.T) {
 	r := waitingWith(t, tableOfRanges(2000), strings.Repeat(" ", 600_000)+"at a.a()")
-	if event, err := r.Next(); err == nil {
-		t.Fatalf("the report grew to %d bytes", len(event.Text))
-	}
+	_, err := r.Next()
+	expectError(t, err, ErrOutOfMemory)
+	expectError(t, r.Finish(), ErrClosed)
 }
 
 // Each of these swells at another stage, and the first never has a large text.
@@ -50,9 +50,25 @@ func TestNoStageOfRestoringGrowsWithoutLimit(t *testing.T) {
 		"inlined calls": {inlinedCalls, strings.Repeat("at a.a(:1)\n", 15_000)},
 	} {
 		t.Run(stage, func(t *testing.T) {
-			if _, err := waitingWith(t, input.table, input.frames).Next(); err == nil {
-				t.Error("the report got all the memory that it wanted")
-			}
+			r := waitingWith(t, input.table, input.frames)
+			r.LimitReportMemory(32 << 20)
+			_, err := r.Next()
+			expectError(t, err, ErrOutOfMemory)
 		})
+	}
+}
+
+func TestTheLimitLeavesOutMappingsInputAndEarlierReports(t *testing.T) {
+	const reports = 5000
+	r := open(t, "")
+	r.LimitReportMemory(256 << 10)
+	expectNext(t, r, Event{Kind: NeedsInput})
+	expectError(t, r.Push([]byte(strings.Repeat(crashIn("1"), reports))), nil)
+
+	var output string
+	load := func(build string) ([]byte, error) { return append(largeTable(1000), tableOf(build)...), nil }
+	expectError(t, r.Run(strings.NewReader(""), load, appendTo(&output)), nil)
+	if output != strings.Repeat(restoredIn("1"), reports) {
+		t.Error("the reports weren't all restored")
 	}
 }

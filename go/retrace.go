@@ -30,7 +30,13 @@ var (
 	ErrInvalidMapping = errors.New("retrace: invalid mapping")
 	// ErrClosed means that the Restorer was closed, or that an earlier call was aborted.
 	ErrClosed = errors.New("retrace: the restorer is closed")
+	// ErrOutOfMemory means that a report needed more than LimitReportMemory allows, or that the
+	// system had no more to give. The Restorer is then closed, and the input that it held is lost.
+	ErrOutOfMemory = errors.New("retrace: out of memory, or over the limit of LimitReportMemory")
 )
+
+// DefaultReportMemory is how many bytes a report may take to restore, unless you choose otherwise.
+const DefaultReportMemory = 1 << 30
 
 // Kind says what an Event holds.
 type Kind int
@@ -87,6 +93,8 @@ type Restorer struct {
 	// The library keeps pointers into its heap, so these are in C's memory. Both are nil once closed.
 	heap   *C.retrace_Heap
 	handle *C.retrace_Restorer
+
+	reportMemory C.size_t
 }
 
 // New makes a Restorer that keeps up to maxMappings mappings loaded. Close it to free them.
@@ -94,10 +102,12 @@ func New(maxMappings int) (*Restorer, error) {
 	r := &Restorer{
 		heap:   (*C.retrace_Heap)(C.calloc(1, C.sizeof_retrace_Heap)),
 		handle: (*C.retrace_Restorer)(C.calloc(1, C.sizeof_retrace_Restorer)),
+
+		reportMemory: DefaultReportMemory,
 	}
 	if r.heap == nil || r.handle == nil {
 		r.free()
-		return nil, errors.New("retrace: out of memory")
+		return nil, ErrOutOfMemory
 	}
 	err := r.call(func() C.retrace_TryStatus {
 		return C.retrace_try_Restorer_new(r.heap, C.int64_t(maxMappings), r.handle)
@@ -113,6 +123,15 @@ func (r *Restorer) Close() {
 	r.mutex.Lock()
 	defer r.mutex.Unlock()
 	r.free()
+}
+
+// LimitReportMemory sets how many bytes the library may take to restore one report, on top of the
+// mappings and the input that it holds. Each frame grows by all its readings, so without a limit a
+// small upload could fill the machine.
+func (r *Restorer) LimitReportMemory(bytes int) {
+	r.mutex.Lock()
+	defer r.mutex.Unlock()
+	r.reportMemory = C.size_t(max(bytes, 0))
 }
 
 // Push adds the next bytes of the stream, which may be cut anywhere.
@@ -133,6 +152,9 @@ func (r *Restorer) Finish() error {
 func (r *Restorer) Next() (Event, error) {
 	var event Event
 	err := r.call(func() C.retrace_TryStatus {
+		r.heap.limit = r.heap.size + r.reportMemory
+		defer func() { r.heap.limit = 0 }()
+
 		var result C.retrace_Event
 		if status := C.retrace_try_Restorer_next(r.heap, r.handle, &result); status != C.retrace_RETURNED {
 			return status
@@ -200,11 +222,16 @@ func (r *Restorer) call(work func() C.retrace_TryStatus) error {
 	// The reason for an abort is kept by the thread.
 	runtime.LockOSThread()
 	defer runtime.UnlockOSThread()
-	if work() != C.retrace_RETURNED {
-		defer r.free()
-		return fmt.Errorf("retrace: aborted: %s", C.GoString(C.retrace_stopped()))
+	status := work()
+	if status == C.retrace_RETURNED {
+		return nil
 	}
-	return nil
+
+	defer r.free()
+	if status == C.retrace_OUT_OF_MEMORY {
+		return ErrOutOfMemory
+	}
+	return fmt.Errorf("retrace: aborted: %s", C.GoString(C.retrace_stopped()))
 }
 
 func (r *Restorer) free() {

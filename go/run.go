@@ -16,7 +16,7 @@ type Loader func(build string) ([]byte, error)
 //
 // Any other error stops Run and leaves the unfinished work in the Restorer. To go on, call Run
 // again with the same input, after Supply or Skip if need be. An event on which emit failed isn't
-// repeated. To abandon the stream, Close the Restorer.
+// repeated. To abandon the stream, Close the Restorer. After ErrOutOfMemory, it's closed already.
 func (r *Restorer) Run(input io.Reader, load Loader, emit func(Event) error) error {
 	chunk := make([]byte, 64<<10)
 	for hasEnded := false; ; {
