@@ -73,7 +73,7 @@ export fn Restorer.new(max_mappings: MappingCount) -> Restorer {
 export fn Restorer.push(edit self, chunk: [u8]) {
   claim @splitter.held() == (old @splitter).held() + chunk
   claim @splitter.split() == (old @splitter).split().pushed(chunk)
-  claim identical(@mappings, old @mappings)
+  claim identical(@mappings, old @mappings) and @is_skipping == old @is_skipping
 
   @splitter.push(chunk)
 }
@@ -82,7 +82,7 @@ export fn Restorer.push(edit self, chunk: [u8]) {
 export fn Restorer.finish(edit self) {
   claim @splitter.held() == (old @splitter).held()
   claim @splitter.split() == (old @splitter).split().finished()
-  claim identical(@mappings, old @mappings)
+  claim identical(@mappings, old @mappings) and @is_skipping == old @is_skipping
 
   @splitter.finish()
 }
