@@ -11,10 +11,21 @@
    or a later thread's, so one such crash can get many keys. A later thread's `Caused by:` counts too.
 4. **Should a header be taken for the exception?** `id: 7` is, in a build where `id` is the short name
    of a class that ends in `Exception` or `Error`. That build's crashes then get that exception, and other keys.
+   So is a message's second line, below an exception with neither ending. The text alone can't tell these
+   apart, but a blank line after the headers could.
 5. **Should a class of the app count if its mapping leaves it out?** It's taken for the platform's, so a
    class that keeps its name, and that only some builds list, gives two keys.
+6. **Should a frame that isn't recognized end a key's stack?** It does, as any other text does. So below
+   one such as `at x.Y.z(:gms@20.18 (040700):1)`, different crashes share a key. It could be passed over.
+7. **Are `1:1:void post():7:7 -> a` and then `1:1:void undo():13:13 -> a` one inlined call, or two
+   alternatives?** They're shown as `post` called by `undo`. If your compiler writes each caller's line as
+   `:13`, and never `:13:13`, they should be alternatives. A real mapping would settle it.
+8. **Should a mapping that was cut off be refused?** It's only noticed if the last line is bad. Otherwise a lost
+   method's frames get another method's name. The backend could check each download, or this could check R8's hash.
+9. **Should a report that needs too much memory pass through unchanged?** Today it closes the Restorer with an
+   error. Letting it through needs a new status. Is 1 GiB the right limit, and should time have one too?
 
-Questions 4 and 5 are breaches of rule 6. But mending any of these would change whole reports' keys,
+Questions 4 and 5 are breaches of rule 6. But mending any of 1 to 7 would change whole reports' keys,
 which rule 9 leaves to the owner.
 
 ## Rules that must always hold
@@ -27,7 +38,7 @@ which rule 9 leaves to the owner.
 5. What comes out doesn't depend on how the stream was cut into chunks.
 6. A crash that reads the same gets the same key, whatever its build, short names and line numbers.
    The one exception is a method that only some builds mark as synthesized. See questions 4 and 5.
-7. No report and no mapping, however damaged, crashes the backend.
+7. No report and no mapping, however damaged, crashes the backend. See question 9.
 8. A whole report comes out with the same text, status, exception and key, whatever came before it in
    the stream and wherever that was cut off.
 9. Keys are stored, so a whole report's key changes only where the owner asks for that.

@@ -65,7 +65,8 @@ an upload until its reports have come out. Nothing limits the time that a report
 
 An upload may break off at any byte without affecting the next report. What stands before a begin
 marker is read as if the stream had ended there. A `Build:` line with no line break after it may have
-lost part of its name, so its report passes through unchanged.
+lost part of its name, so its report passes through unchanged. Add no line break or text of your own
+after an upload, since that would hide the cut.
 
 If several readings of a frame remain possible, each line says which one it belongs to:
 
@@ -77,8 +78,8 @@ If several readings of a frame remain possible, each line says which one it belo
 - The frame of an R8 *outline*, which is code that several methods had in common, tells which part
   of its caller was running.
 - Your build may add a comment below an entry, with every method of the app that its code can call,
-  including overrides. A reading that clashes with the frame above or the one below is dropped.
-  An entry with no list can call anything.
+  including overrides and the compiler's own methods, such as accessors. A reading that clashes with
+  the frame above or the one below is dropped. An entry with no list can call anything.
 
       1:4:void confirm():25:28 -> a
       # {"id":"calls","methods":["com.bank.Ledger.post"]}
@@ -117,7 +118,8 @@ These are proved for all input. Each says where its proof stops.
   Two reports share them if, line for line, they give the same exceptions and counted calls, whatever
   their mappings. A frame's source lines and the order of its readings don't count. Reading an
   exception's class or a `... 3 more` from a line, telling which methods are the compiler's, and the
-  exact JSON that's hashed are only tested. So is that inlining makes no difference to a key.
+  exact JSON that's hashed are only tested. So is that inlining makes no difference to a key if each
+  frame has one reading. A frame with no line may get more readings from inlining, and so another key.
 - **Damage.** No report or mapping makes the library panic or loop forever. The proof says nothing of
   memory or time. The Go package limits a report's memory, which is only tested, and not a mapping's.
 
@@ -128,7 +130,7 @@ Streams, mappings, narrowing and keys are also compared with plain models, and o
 crash in two drawn builds. tests/stored_keys.tests has keys that mustn't change. The mappings in the tests
 were written for them, and none came from R8 itself.
 
-NOTES.md begins with the known cases in which one crash gets several keys.
+NOTES.md begins with the known cases in which one crash gets several keys, or several share one.
 
 The library trusts that the table which you supply for a build is that build's, and that its lists
 of calls are complete.
