@@ -1,0 +1,88 @@
+//go:build !race
+
+package retrace
+
+import (
+	"fmt"
+	"strings"
+	"testing"
+)
+
+const (
+	npe       = "java.lang.NullPointerException"
+	wideFrame = "\tat w.a(Unknown Source)\n"
+)
+
+// numbered repeats text for each N from 1 to count.
+func numbered(text string, count int) string {
+	var all strings.Builder
+	for n := 1; n <= count; n++ {
+		all.WriteString(strings.ReplaceAll(text, "N", fmt.Sprint(n)))
+	}
+	return all.String()
+}
+
+func wideClass(entry string) string { return "com.bank.Wide -> w:\n" + numbered(entry, 2000) }
+
+func listOfCalls(others int) string {
+	return `# {"id":"calls","methods":[` + numbered(`"x.Y.zN",`, others) + `"com.bank.Wide.m"]}` + "\n"
+}
+
+func crashWith(lines string) string {
+	return reportWith("Build: 1\n" + npe + "\n" + strings.TrimSuffix(lines, "\n"))
+}
+
+// betweenPlainReports returns a report's event, and expects it to leave those around it unharmed.
+func betweenPlainReports(t *testing.T, r *Restorer, classes, report string) Event {
+	t.Helper()
+	var events []Event
+	loads := 0
+	load := func(string) ([]byte, error) {
+		loads++
+		return []byte("com.bank.Ledger -> a:\n 1:3:void post():40:42 -> a\n" + classes), nil
+	}
+	plain := crashWith("\tat a.a(SourceFile:1)")
+	expectError(t, r.Run(strings.NewReader(plain+report+plain), load, func(event Event) error {
+		events = append(events, event)
+		return nil
+	}), nil)
+	if len(events) != 3 || loads != 1 {
+		t.Fatalf("got %d events and %d loads, want 3 and 1", len(events), loads)
+	}
+
+	want := Event{
+		Kind: Report, Status: Restored, Build: "1", Original: plain,
+		Text: crashWith("\tat com.bank.Ledger.post(Ledger.java:40)"),
+		Key:  "0eca3ba6c67fd9831baf372a444f65fd", Exception: npe,
+	}
+	if events[0] != want || events[2] != want {
+		t.Fatalf("got %#v and %#v, want %#v", events[0], events[2], want)
+	}
+	return events[1]
+}
+
+func expectTooLarge(t *testing.T, r *Restorer, classes, report string) {
+	t.Helper()
+	got := betweenPlainReports(t, r, classes, report)
+	if got != (Event{Kind: Report, Status: "too large", Build: "1", Original: report, Text: report}) {
+		t.Errorf("got the status %q and the key %q, want the report unchanged and too large", got.Status, got.Key)
+	}
+}
+
+func TestACostlyReportLosesNoOthers(t *testing.T) {
+	expectTooLarge(t, open(t, ""), wideClass("N:N:void mN() -> a\n"), crashWith(strings.Repeat(wideFrame, 15_000)))
+}
+
+func TestListsOfCallsCannotHoldUpTheStream(t *testing.T) {
+	classes := wideClass("N:N:void m() -> a\n" + listOfCalls(50))
+	expectTooLarge(t, open(t, ""), classes, crashWith(strings.Repeat(wideFrame, 10_000)))
+}
+
+func TestAStackOverflowKeepsAllItsReadings(t *testing.T) {
+	report := crashWith(strings.Repeat(wideFrame, 1024))
+	got := betweenPlainReports(t, open(t, ""), wideClass("N:N:void mN() -> a\n"), report)
+	readings := numbered("\t[N of 2000] at com.bank.Wide.mN(Wide.java)\n", 2000)
+	if got.Status != Restored || got.Text != crashWith(strings.Repeat(readings, 1024)) {
+		t.Errorf("got the status %q and %d bytes, want every reading", got.Status, len(got.Text))
+	}
+}
