@@ -86,3 +86,49 @@ func TestAStackOverflowKeepsAllItsReadings(t *testing.T) {
 		t.Errorf("got the status %q and %d bytes, want every reading", got.Status, len(got.Text))
 	}
 }
+
+// A swelling is a report that grows costly by repeating one part.
+type swelling struct{ classes, before, part, after string }
+
+func (s swelling) report(parts int) string {
+	return crashWith(s.before + strings.Repeat(s.part, parts) + s.after)
+}
+
+func (s swelling) partsInAMegabyte() int { return 1_000_000 / len(s.part) }
+
+// swellings has one for each kind of work in restoring. Several never have a large text.
+func swellings() map[string]swelling {
+	wide, long := wideClass("N:N:void mN() -> a\n"), strings.Repeat("x", 20_000)
+	callOfOutline := func(position string) string {
+		return "5000:5000:void pay() -> a\n" + `# {"id":"com.android.tools.r8.outlineCallsite","positions":{` +
+			numbered(position+",", 2000) + `"0":1}}` + "\n"
+	}
+	return map[string]swelling{
+		"search":         {classes: "W -> w:\n" + numbered("N:N:void m() -> a\n", 100_000), part: "at w.a(:1)\n"},
+		"candidates":     {classes: wideClass("N:N:void m() -> a\n"), part: "at w.a()\n"},
+		"readings":       {classes: wide, part: "at w.a()\n"},
+		"marks":          {classes: wide + `# {"id":"com.android.tools.r8.synthesized"}`, part: "at w.a()\n"},
+		"outlines":       {classes: wide + callOfOutline(`"N":N`), part: "at w.a(:5000)\n"},
+		"stray outlines": {classes: wide + callOfOutline(`"N":0`), part: "at w.a(:5000)\n"},
+		"inlined calls":  {classes: wideClass("1:1:void post():7 -> a\n"), part: "at w.a(:1)\n"},
+		"lists of calls": {classes: wide + "void m() -> b\n" + listOfCalls(100_000), part: "at w.b()\n", after: wideFrame},
+		"indent":         {classes: wide, part: " ", after: wideFrame},
+		"module":         {classes: wide, before: "at ", part: "x", after: "/w.a()"},
+		"frame's file":   {classes: wide, before: "at w.a(Wide.", part: "x", after: ")"},
+		"mapping's file": {classes: wide + `# {"id":"sourceFile","fileName":"` + long + `"}`, part: "at w.a(:1)\n"},
+		"class's name":   {classes: long + " -> w:\n", part: "at w.a()\n"},
+		"causes":         {classes: long + " -> w:\n", part: "Caused by: w\n"},
+		"names in a key": {classes: "W -> w:\nvoid " + long + "() -> a\n", part: "Caused by: w\nat w.a()\n"},
+		"sets in a key":  {classes: wide, part: "Caused by: w\nat w.a()\n"},
+	}
+}
+
+func TestNoStageOfRestoringGrowsWithoutLimit(t *testing.T) {
+	for stage, s := range swellings() {
+		t.Run(stage, func(t *testing.T) {
+			r := open(t, "")
+			r.LimitReportMemory(32 << 20) // Finding that it's too large mustn't be costly either.
+			expectTooLarge(t, r, s.classes, s.report(s.partsInAMegabyte()))
+		})
+	}
+}

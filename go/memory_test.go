@@ -33,31 +33,6 @@ func TestASmallUploadCannotTakeGigabytes(t *testing.T) {
 	expectError(t, r.Finish(), ErrClosed)
 }
 
-// Each of these swells at another stage, and the first never has a large text.
-func TestNoStageOfRestoringGrowsWithoutLimit(t *testing.T) {
-	var positions []string
-	for line := range 2000 {
-		positions = append(positions, fmt.Sprintf(`"%d":%d`, line, line))
-	}
-	callOfOutline := " 5000:5000:void pay() -> a\n" +
-		`# {"id":"com.android.tools.r8.outlineCallsite","positions":{` + strings.Join(positions, ",") + "}}\n"
-	inlinedCalls := "App -> a:\n" + strings.Repeat(" 1:1:void post():7 -> a\n", 2000)
-
-	for stage, input := range map[string]struct{ table, frames string }{
-		"candidates":    {tableOfRanges(1), strings.Repeat("at a.a()\n", 100_000)},
-		"readings":      {tableOfRanges(2000), strings.Repeat("at a.a()\n", 15_000)},
-		"outlines":      {tableOfRanges(2000) + callOfOutline, strings.Repeat("at a.a(:5000)\n", 15_000)},
-		"inlined calls": {inlinedCalls, strings.Repeat("at a.a(:1)\n", 15_000)},
-	} {
-		t.Run(stage, func(t *testing.T) {
-			r := waitingWith(t, input.table, input.frames)
-			r.LimitReportMemory(32 << 20)
-			_, err := r.Next()
-			expectError(t, err, ErrOutOfMemory)
-		})
-	}
-}
-
 func TestTheLimitLeavesOutMappingsInputAndEarlierReports(t *testing.T) {
 	const reports = 5000
 	r := open(t, "")
