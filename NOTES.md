@@ -22,8 +22,6 @@
    `:13`, and never `:13:13`, they should be alternatives. A real mapping would settle it.
 8. **Should a mapping that was cut off be refused?** It's only noticed if the last line is bad. Otherwise a lost
    method's frames get another method's name. The backend could check each download, or this could check R8's hash.
-9. **Should a report that needs too much memory pass through unchanged?** Today it closes the Restorer with an
-   error. Letting it through needs a new status. Is 1 GiB the right limit, and should time have one too?
 
 Questions 4 and 5 are breaches of rule 6. But mending any of 1 to 7 would change whole reports' keys,
 which rule 9 leaves to the owner.
@@ -31,17 +29,18 @@ which rule 9 leaves to the owner.
 ## Rules that must always hold
 1. No part of a report is ever decoded with any mapping but its own build's.
 2. When several names remain possible, all of them are shown. A neighboring frame rules out only what
-   the mapping shows to be impossible.
+   the mapping shows to be impossible. No reading is dropped to fit the limit on cost.
 3. Text that isn't a recognized frame comes out unchanged and in order. That includes an exception's
    line, whose readable name is given beside the text.
 4. A pause loses nothing, repeats nothing and lets nothing overtake the waiting report.
 5. What comes out doesn't depend on how the stream was cut into chunks.
 6. A crash that reads the same gets the same key, whatever its build, short names and line numbers.
    The one exception is a method that only some builds mark as synthesized. See questions 4 and 5.
-7. No report and no mapping, however damaged, crashes the backend. See question 9.
+7. No report and no mapping, however damaged, crashes the backend.
 8. A whole report comes out with the same text, status, exception and key, whatever came before it in
    the stream and wherever that was cut off.
 9. Keys are stored, so a whole report's key changes only where the owner asks for that.
+10. A report that's too large comes out whole and unchanged, and changes nothing about any other report.
 
 ## Other rules
 Formats
@@ -58,6 +57,8 @@ Reports
 - `Build:` has to start its line, anywhere in the report. A name that's empty or isn't UTF-8 is missing.
 - A `Build:` line with no line break after it has an empty name, so it conflicts with an earlier name.
 - A report with no build, or two different ones, passes through unchanged, with a status that says so.
+- A report's cost is counted before narrowing and before equal readings are merged, so one whose text
+  would be short can still be too large. Its mapping is asked for first, and counts as used.
 - A frame outside any report passes through unchanged.
 - A frame has to be alone on its line. One with a log's prefix, or text after it, isn't recognized.
   Nor is a line with a second `(`, such as a frame that broke off where another one begins.

@@ -49,10 +49,27 @@ A report is held in memory until it ends, so limit the size of uploads. A 100 MB
 about half a second and takes about 300 MB. If such mappings are often swapped, glibc may hold on to
 twice as much, which `MALLOC_ARENA_MAX=1` avoids. One core restores about a million frames a second.
 
-Each frame grows by all its readings, so even a small upload can ask for gigabytes. A report may take
-1 GiB to restore, or what you pass to `LimitReportMemory`, and Go then copies its text. A report that
-needs more gives `ErrOutOfMemory`. That closes the Restorer and loses the input that it held, so keep
-an upload until its reports have come out. Nothing limits the time that a report takes.
+## Reports that are too large
+Each frame grows by all its readings, so even a small upload could ask for gigabytes. So **a report
+may cost at most 250 million,** which is roughly the bytes that restoring it has to handle. One that
+costs more comes out unchanged and in its place, with the status `too large`, its build, and no key or
+exception. The stream goes on. The cost depends only on the report and its mapping:
+
+| For each | It costs |
+|-|-|
+| line | 70. If it stays unchanged, add its size (at least 48), and that of any class that it names as an exception would |
+| call, inlined or not, in each entry that a frame's line picks | the sizes of its name, its file and the frame's line, and at least 48 |
+| entry that's picked in a run of neighbors, if a frame of that run picks several | 16 and the name's size, for its method and for each in its list of calls |
+| frame whose short names have over 5,000 entries | 4 for each entry |
+| position in a call of an outline | 4 for each entry with the frame's short names, and the calls there, as above |
+
+That allows a million frames of about two calls each, or 1,400 frames with 2,000 readings each.
+A report of up to 1 MB comes out within a few seconds and 1 GiB.
+
+As a last resort, a report may take 1 GiB to restore, or what you pass to `LimitReportMemory`, and Go
+then copies its text. Beyond that, `ErrOutOfMemory` closes the Restorer and loses the input that it
+held. That can still happen if you lower that limit, if an upload has tens of megabytes, or if a
+mapping has long names made of control characters.
 
 ## Formats
 **A report** stands between these markers, and names its build on a line of its own:
@@ -98,8 +115,11 @@ NOTES.md has the finer rules.
 These are proved for all input. Each says where its proof stops.
 - **Builds.** A report is only restored with a mapping that was supplied for the build that all its
   `Build:` lines name, and only if each of those has its line break. Such a report waits for that
-  mapping, and is restored unless you skip it. Any other comes out unchanged, with no key or exception,
-  and with the status that says why. Which mapping is dropped to make room is only tested.
+  mapping, and is restored unless you skip it or it's too large. Any other comes out unchanged, with no
+  key or exception, and with the status that says why. Which mapping is dropped to make room is only tested.
+- **Too large.** Whether a report is too large depends only on its own bytes and its mapping. It then
+  comes out whole and unchanged, every mapping stays loaded, and the rest of the stream stays as it was.
+  That the cost follows the table above, and that it bounds time and memory, are only tested.
 - **Where reports end.** Every report starts with a begin marker. Nothing crosses a begin marker, or
   the end of an end marker's line, wherever an upload broke off. A report with no other marker in it
   comes out in one piece. The pieces are the same however the stream is cut into chunks, and whenever
@@ -121,10 +141,11 @@ These are proved for all input. Each says where its proof stops.
   exact JSON that's hashed are only tested. So is that inlining makes no difference to a key if each
   frame has one reading. A frame with no line may get more readings from inlining, and so another key.
 - **Damage.** No report or mapping makes the library panic or loop forever. The proof says nothing of
-  memory or time. The Go package limits a report's memory, which is only tested, and not a mapping's.
+  memory or time. Nothing limits what a mapping takes.
 
 The Go package is only tested. test/hosts.sh runs its tests, which include damaged input and a 100 MB
-mapping. The number that you pass to `New` is checked at run time.
+mapping. slow/limit.sh restores reports that are just within the limit on cost, and the gate doesn't run
+it. The number that you pass to `New` is checked at run time.
 
 Streams, mappings, narrowing and keys are also compared with plain models, and one of those prints a drawn
 crash in two drawn builds. tests/stored_keys.tests has keys that mustn't change. The mappings in the tests

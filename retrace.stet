@@ -7,6 +7,7 @@
 must not panic
 must terminate
 
+import ./src/cost { costs_more_than, max_cost }
 import ./src/mapping { InvalidMapping, Mapping }
 import ./src/report { Restored, build_of, restore }
 import ./src/split_spec { Split }
@@ -21,7 +22,7 @@ pub type Event =
   | text(List<u8>)
   | report(Report)
 
-pub type Status = restored | mapping_skipped | build_missing | builds_conflict
+pub type Status = restored | mapping_skipped | build_missing | builds_conflict | too_large
 
 pub data Report {
   status: Status,
@@ -103,6 +104,11 @@ export fn Restorer.next(edit self) -> Event {
     any before in old @mappings { identical(mapping, before) }
   }
 
+  // No report unloads a mapping.
+  claim every before in old @mappings {
+    any mapping in @mappings { identical(mapping, before) }
+  }
+
   // It pauses just when a mapping is lacking, and never takes a report for text or text for one.
   claim (old self).awaited_build()
     == if result is :needs_mapping(build) { some(build) } else { none }
@@ -113,6 +119,7 @@ export fn Restorer.next(edit self) -> Event {
     if report.status == :restored {
       any mapping in old @mappings {
         build_of(report.original) == :named(mapping.build)
+          and not costs_more_than(max_cost, report.original, mapping)
           and report.text == restore(report.original, mapping).text
           and report.key == restore(report.original, mapping).summary.key
           and report.exception == restore(report.original, mapping).summary.exception
@@ -122,13 +129,22 @@ export fn Restorer.next(edit self) -> Event {
     }
   }
 
-  // A report that names its build goes out unrestored just if the host skipped it.
+  // A report that names its build goes out unrestored just if it was skipped or is too large.
   claim if result is :report(report) {
     match build_of(report.original) {
       :missing => report.status == :build_missing and report.build is none
       :conflicting => report.status == :builds_conflict and report.build is none
       :named(build) => report.build == build
-        and report.status == if old @is_skipping { Status.mapping_skipped } else { :restored }
+        and (report.status == :mapping_skipped) == old @is_skipping
+        and report.status is :restored | :mapping_skipped | :too_large
+    }
+  }
+
+  // Being too large depends on nothing but the report and its own mapping.
+  claim if result is :report(report) and report.status == :too_large {
+    any mapping in old @mappings {
+      build_of(report.original) == :named(mapping.build)
+        and costs_more_than(max_cost, report.original, mapping)
     }
   }
 
@@ -145,16 +161,9 @@ export fn Restorer.next(edit self) -> Event {
     :conflicting => unrestored(piece.bytes, :builds_conflict, none)
     :named(build) => if position_of(@mappings, build) is some(at) {
       mapping = @mappings.remove(at)
-      Restored { text, summary } = restore(piece.bytes, mapping)
+      report = restored_unless_too_large(piece.bytes, mapping)
       @mappings.push(mapping)
-      Report {
-        status: :restored,
-        build,
-        original: piece.bytes,
-        text,
-        key: summary.key,
-        exception: summary.exception,
-      }
+      report
     } else {
       unrestored(piece.bytes, :mapping_skipped, build)
     }
@@ -214,6 +223,23 @@ fn Restorer.awaited_build(self) -> Text? {
 
 fn position_of(mappings: [Mapping], build: Str) -> Int? {
   mappings.find_where(mapping => mapping.build == build)
+}
+
+fn restored_unless_too_large(take original: List<u8>, mapping: Mapping) -> Report {
+  proved require build_of(original) == :named(mapping.build)
+
+  build = mapping.build
+  if costs_more_than(max_cost, original, mapping) { return unrestored(original, :too_large, build) }
+
+  Restored { text, summary } = restore(original, mapping)
+  Report {
+    status: :restored,
+    build,
+    original,
+    text,
+    key: summary.key,
+    exception: summary.exception,
+  }
 }
 
 fn unrestored(original: [u8], status: Status, build: Text?) -> Report {

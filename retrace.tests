@@ -93,3 +93,12 @@ test "the mapping that has gone unused the longest is dropped" {
 
   expect asked == ["1", "2", "3", "2"]
 }
+
+test "a report that's too large comes out unchanged, and its mapping stays loaded" {
+  costly = report_with("Build: 1\njava.lang.Error\n{" ".repeat(600_000)}at a.b()")
+  var restorer = restorer_with(costly + crash_in("1"))
+  restorer.supply("1", first_table + List.filled_by(2000, n => "void m{n}() -> b\n").join(""))
+  expect restorer.next_report()
+    == Report { status: :too_large, build: "1", original: costly.bytes, text: costly.bytes }
+  expect restorer.next_frame() == "at Ledger.post(Ledger.java:10)"
+}

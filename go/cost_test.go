@@ -64,13 +64,23 @@ func betweenPlainReports(t *testing.T, r *Restorer, classes, report string) Even
 func expectTooLarge(t *testing.T, r *Restorer, classes, report string) {
 	t.Helper()
 	got := betweenPlainReports(t, r, classes, report)
-	if got != (Event{Kind: Report, Status: "too large", Build: "1", Original: report, Text: report}) {
+	if got != (Event{Kind: Report, Status: TooLarge, Build: "1", Original: report, Text: report}) {
 		t.Errorf("got the status %q and the key %q, want the report unchanged and too large", got.Status, got.Key)
 	}
 }
 
 func TestACostlyReportLosesNoOthers(t *testing.T) {
 	expectTooLarge(t, open(t, ""), wideClass("N:N:void mN() -> a\n"), crashWith(strings.Repeat(wideFrame, 15_000)))
+}
+
+// Each of the frame's readings repeats its indent, which would make 1.2 GB.
+func TestASmallUploadCannotTakeGigabytes(t *testing.T) {
+	report := crashWith(strings.Repeat(" ", 600_000) + "at w.a(Unknown Source)")
+	expectTooLarge(t, open(t, ""), wideClass("N:N:void mN() -> a\n"), report)
+}
+
+func TestMillionsOfEmptyLinesAreTooLarge(t *testing.T) {
+	expectTooLarge(t, open(t, ""), "", crashWith(strings.Repeat("\n", 3_520_000)))
 }
 
 func TestListsOfCallsCannotHoldUpTheStream(t *testing.T) {
@@ -84,6 +94,16 @@ func TestAStackOverflowKeepsAllItsReadings(t *testing.T) {
 	readings := numbered("\t[N of 2000] at com.bank.Wide.mN(Wide.java)\n", 2000)
 	if got.Status != Restored || got.Text != crashWith(strings.Repeat(readings, 1024)) {
 		t.Errorf("got the status %q and %d bytes, want every reading", got.Status, len(got.Text))
+	}
+}
+
+// Each has an inlined call, and a list of calls.
+func TestAMillionOrdinaryFramesAreRestored(t *testing.T) {
+	report := crashWith(strings.Repeat("\tat p.c0.a(SourceFile:20)\n", 1_000_000))
+	got := betweenPlainReports(t, open(t, ""), string(largeTable(1))+listOfCalls(50), report)
+	calls := "\tat com.bank.core.Money.round(Money.java:7)\n\tat com.bank.feature.payments.Screen0.step20(Screen0.kt:120)\n"
+	if got.Status != Restored || got.Text != crashWith(strings.Repeat(calls, 1_000_000)) {
+		t.Errorf("got the status %q and %d bytes, want every frame restored", got.Status, len(got.Text))
 	}
 }
 

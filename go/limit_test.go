@@ -19,7 +19,7 @@ func isTooLarge(t *testing.T, classes, report string) bool {
 	if !errors.Is(err, ErrOutOfMemory) {
 		expectError(t, err, nil)
 	}
-	return event.Status == "too large"
+	return event.Status == TooLarge
 }
 
 func TestAReportJustWithinTheLimitFitsInMemoryAndTime(t *testing.T) {

@@ -60,6 +60,7 @@ const (
 	MappingSkipped Status = "mapping skipped"
 	BuildMissing   Status = "build missing"
 	BuildsConflict Status = "builds conflict"
+	TooLarge       Status = "too large"
 )
 
 var statuses = map[C.retrace_Status]Status{
@@ -67,6 +68,7 @@ var statuses = map[C.retrace_Status]Status{
 	C.retrace_Status_mapping_skipped: MappingSkipped,
 	C.retrace_Status_build_missing:   BuildMissing,
 	C.retrace_Status_builds_conflict: BuildsConflict,
+	C.retrace_Status_too_large:       TooLarge,
 }
 
 // Event is the next thing that the stream has for the caller.
@@ -126,8 +128,8 @@ func (r *Restorer) Close() {
 }
 
 // LimitReportMemory sets how many bytes the library may take to restore one report, on top of the
-// mappings and the input that it holds. Each frame grows by all its readings, so without a limit a
-// small upload could fill the machine.
+// mappings and the input that it holds. It's a last resort, since going over it closes the
+// Restorer. It doesn't change which reports are TooLarge, and that limit was chosen to fit the default.
 func (r *Restorer) LimitReportMemory(bytes int) {
 	r.mutex.Lock()
 	defer r.mutex.Unlock()

@@ -74,6 +74,10 @@ fn sections_of(lines: [ResolvedLine], mapping: Mapping) -> List<Section> {
   sections
 }
 
+pub fn class_named_on(line: [u8], mapping: Mapping) -> Text? {
+  exception_in(line.strip_prefix("Caused by: ") else without_thread(line), mapping)
+}
+
 // A header such as "id: 7" may happen to be a class's short name, so the search for the exception
 // goes on until it meets a name that leaves no doubt.
 fn is_named_as_exception(class: Str) -> Bool {

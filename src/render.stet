@@ -36,15 +36,15 @@ fn add_line(edit text: Text, call: Call, index: Size, count: Size, frame: Frame,
 
   text.add(frame.indent)
   if count > 1 { text.add("[{index + 1} of {count}] ") }
-  text.add("at {frame.module_prefix}{call.name}({source_file(call, frame, mapping)}")
+  text.add("at {frame.module_prefix}{call.name}({source_file(call.name, frame, mapping)}")
   if call.line is some(line) { text.add(":{line}") }
   text.add(")")
 }
 
-fn source_file(call: Call, frame: Frame, mapping: Mapping) -> Text {
+pub fn source_file(method: Str, frame: Frame, mapping: Mapping) -> Text {
   if frame.file == "Native Method" { return frame.file }
 
-  class = call.name.cut_last('.').0
+  class = method.cut_last('.').0
   if mapping.source_files.get(class) is some(file) { return file }
 
   // By convention, a file is named after its outermost class.

@@ -34,7 +34,7 @@ spec fn label_of(index: Int, count: Int) -> [u8] {
 }
 
 spec fn location_of(call: Call, frame: Frame, mapping: Mapping) -> [u8] {
-  file = source_file(call, frame, mapping).bytes
+  file = source_file(call.name, frame, mapping).bytes
   if call.line is some(line) { file + ":{line}" } else { file }
 }
 

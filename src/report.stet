@@ -64,6 +64,9 @@ pub fn restore(report: [u8], mapping: Mapping) -> Restored {
   claim result.summary == summarize(resolve_lines(report.split_inclusive('\n'), mapping), mapping)
 
   lines = resolve_lines(report.split_inclusive('\n'), mapping)
+
+  // This comes first, so that its copies of the names are freed before the text is built.
+  summary = summarize(lines, mapping)
   parts = lines.map(line => restore_line(line, mapping))
   spec frames = frames_on(report.split_inclusive('\n'))
   prove every at in 0..parts.size { names_all_possible(parts[at], at, frames, mapping) } by {
@@ -71,7 +74,7 @@ pub fn restore(report: [u8], mapping: Mapping) -> Restored {
   }
 
   prove restores_frames(report.split_inclusive('\n'), parts, mapping)
-  Restored { text: parts.flat_map(part => part), summary: summarize(lines, mapping) }
+  Restored { text: parts.flat_map(part => part), summary }
 }
 
 spec fn keeps_other_text(lines: [[u8]], parts: [List<u8>]) -> Bool {
@@ -121,6 +124,7 @@ fn resolve_lines(lines: [[u8]], mapping: Mapping) -> List<ResolvedLine> {
 
   frames = lines.map(line => Frame.parse(line))
   var resolved = List<ResolvedLine>()
+  resolved.reserve(lines.size)
   for i, readings in take resolve(frames, mapping) {
     resolved.push(ResolvedLine { bytes: lines[i], frame: frames[i], readings })
   }

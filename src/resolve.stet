@@ -69,7 +69,7 @@ fn candidates_of(line: Frame?, mapping: Mapping) -> List<read Entry> {
 }
 
 // The entries that have the frame's short names.
-fn entries_of(frame: Frame, mapping: Mapping) -> [Entry] {
+pub fn entries_of(frame: Frame, mapping: Mapping) -> [Entry] {
   from mapping
   claim result == listed(frame, mapping)
 
@@ -84,7 +84,7 @@ fn with_class_restored(frame: Frame, mapping: Mapping) -> List<Reading> {
 }
 
 // Picks, among the entries that share a short name, those that a frame with this line can be in.
-fn candidates(entries: [Entry], line: LineNumber?) -> List<read Entry> {
+pub fn candidates(entries: [Entry], line: LineNumber?) -> List<read Entry> {
   claim every entry in result { entries.has(entry) }
   claim result.is_empty() == entries.is_empty()
   claim every entry in entries { result.has(entry) == is_picked(entry, entries, line) }
@@ -144,9 +144,7 @@ fn readings_of(
 
   claim shows_code_of(result, entry, frame, outline_line, mapping)
 
-  if entry.outlined_lines.is_empty() or not (frame.line is some(line) and covers(entry, line)) {
-    return [reading_of(entry, frame.line)]
-  }
+  if not calls_outline(entry, frame) { return [reading_of(entry, frame.line)] }
 
   matching = entry.outlined_lines.filter(outlined => outline_line == outlined.in_outline)
   positions = if matching.is_empty() { entry.outlined_lines } else { matching }
@@ -157,6 +155,10 @@ fn readings_of(
   }
 
   positions.flat_map(position => readings_on(position.in_caller, entries_of(frame, mapping)))
+}
+
+pub fn calls_outline(entry: Entry, frame: Frame) -> Bool {
+  not entry.outlined_lines.is_empty() and frame.line is some(line) and covers(entry, line)
 }
 
 fn readings_on(line: LineNumber, entries: [Entry]) -> List<Reading> {

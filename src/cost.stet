@@ -1,0 +1,108 @@
+// Tells whether a report is too costly to restore, without restoring it. README.md has the rules.
+//
+// The numbers were chosen so that a unit of cost takes up to about 4 bytes of memory. If restoring
+// gets a new kind of work, count it here, and add a report that swells by it to go/cost_test.go.
+
+import ./frame { Frame }
+import ./grouping { class_named_on }
+import ./mapping { Entry, Mapping }
+import ./render { source_file }
+import ./resolve { calls_outline, candidates, entries_of }
+
+pub const max_cost = 250_000_000
+
+const line_cost = 70
+const min_text_cost = 48
+const narrowed_name_cost = 16
+const searched_entry_cost = 4
+
+// A frame's line pays for searching this many, so that a frame in a long method is still ordinary.
+const max_free_entries = 5000
+
+type Budget { left: Size }
+type OverBudget {}
+
+// This stops counting at the limit, so that it's never costly itself.
+pub fn costs_more_than(limit: Size, report: [u8], mapping: Mapping) -> Bool {
+  var budget = Budget { left: limit }
+  budget.spend_on_report(report, mapping) catch OverBudget(_) { return true }
+  false
+}
+
+fn Budget.spend(edit self, cost: Size) fails OverBudget {
+  if cost > @left { fail OverBudget {} }
+  @left -= cost
+}
+
+fn Budget.spend_on_report(edit self, report: [u8], mapping: Mapping) {
+  // A run of neighbors is only narrowed if one of its frames picks several entries.
+  var unpaid = List<read Entry>(), is_narrowed = false
+  for line in report.split_inclusive('\n') {
+    picked = @spend_on_line(line, mapping)
+    if picked.is_empty() {
+      unpaid.clear()
+      is_narrowed = false
+    } else if picked.size > 1 {
+      is_narrowed = true
+    }
+
+    unpaid.append(picked)
+    while is_narrowed and unpaid.pop() is some(entry) { @spend_on_narrowing(entry) }
+  }
+}
+
+// Returns the entries that the line picks.
+fn Budget.spend_on_line(edit self, line: [u8], mapping: Mapping) -> List<read Entry> {
+  from mapping
+
+  @spend(line_cost)
+  frame = Frame.parse(line) else {
+    @spend_on_text(line.size)
+    if class_named_on(line, mapping) is some(name) { @spend(name.size) }
+    return []
+  }
+
+  class = mapping.classes.get(frame.class) else {
+    @spend_on_text(line.size)
+    return []
+  }
+
+  entries = entries_of(frame, mapping)
+  if entries.is_empty() {
+    @spend_on_call("{class.name}.{frame.method}", frame, line, mapping)
+  }
+
+  if entries.size > max_free_entries { @spend(searched_entry_cost * entries.size) }
+
+  picked = candidates(entries, frame.line)
+  for entry in picked {
+    @spend_on_calls(entry, frame, line, mapping)
+    if not calls_outline(entry, frame) { continue }
+    for position in entry.outlined_lines {
+      @spend(searched_entry_cost * entries.size)
+      for replaced in candidates(entries, position.in_caller) {
+        @spend_on_calls(replaced, frame, line, mapping)
+      }
+    }
+  }
+
+  picked
+}
+
+fn Budget.spend_on_calls(edit self, entry: Entry, frame: Frame, line: [u8], mapping: Mapping) {
+  for origin in entry.origins { @spend_on_call(origin.name, frame, line, mapping) }
+}
+
+// Each call repeats parts of its frame's line, such as the indent.
+fn Budget.spend_on_call(edit self, name: Str, frame: Frame, line: [u8], mapping: Mapping) {
+  @spend_on_text(name.size + source_file(name, frame, mapping).size + line.size)
+}
+
+fn Budget.spend_on_text(edit self, size: Size) { @spend(max(size, min_text_cost)) }
+
+fn Budget.spend_on_narrowing(edit self, entry: Entry) {
+  @spend(narrowed_name_cost + entry.method().size)
+  if entry.callees is some(methods) {
+    for method in methods { @spend(narrowed_name_cost + method.size) }
+  }
+}

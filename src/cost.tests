@@ -1,0 +1,50 @@
+// Each cost is worked out by hand from the table in README.md.
+
+const app = """
+  App -> a:
+      1:1:void check():7:7 -> a
+      1:1:void post():40 -> a
+      # \{"id":"calls","methods":["App.undo","x.Y.z"]}
+      2:2:void undo() -> a
+      9:9:void pay() -> a
+      # \{"id":"com.android.tools.r8.outlineCallsite","positions":\{"1":1,"2":2}}
+  com.bank.feature.payments.Confirmation -> b:
+  com.bank.feature.payments.Cancellation -> c:
+  # \{"id":"sourceFile","fileName":"Pay.kt"}
+  """
+
+fn expect_cost(report: Str, cost: Size, contents: Str = app) {
+  mapping = Mapping.parse("1", contents)
+  expect costs_more_than(cost - 1, report, mapping)
+  expect not costs_more_than(cost, report, mapping)
+}
+
+test "a line that stays costs its size, at least 48, and the size of any class that it names" {
+  expect_cost("\n\n", 2 * (70 + 48))
+  expect_cost(" ".repeat(100) + each("at x.Y.z()\n", "other text\n"), 70 + 111)
+  expect_cost(each("b: 7\n", "Caused by: b\n", `Exception in thread "io" b:`), 70 + 48 + 38)
+}
+
+test "a call costs its name, its file and its frame's line, and at least 48" {
+  expect_cost("at b.run()\n", 70 + 42 + 17 + 11)
+  expect_cost("    at c.run()\n", 70 + 42 + 6 + 15)
+  expect_cost("at a.a(:1)\n", 70 + 2 * 48)
+}
+
+test "narrowing costs something just in a run that has an ambiguous frame" {
+  placed = 70 + 2 * 48
+  narrowed_post = (16 + 8) + (16 + 8) + (16 + 5)
+  ambiguous = 70 + 4 * 48 + narrowed_post + (16 + 8) + (16 + 7)
+  expect_cost("at a.a(:1)\nat a.a()\nat a.a(:1)", ambiguous + 2 * (placed + narrowed_post))
+  expect_cost("at a.a(:1)\n\nat a.a()\n\nat a.a(:1)", ambiguous + 2 * (placed + 70 + 48))
+}
+
+test "a call of an outline costs a search and the calls for each position" {
+  expect_cost("at a.a(:9)", 70 + 48 + (4 * 3 + 2 * 48) + (4 * 3 + 48))
+}
+
+test "a search of up to 5,000 entries is free" {
+  contents = "App -> a:\n1:1:void post() -> a\n" + "void undo() -> a\n".repeat(4999)
+  expect_cost("at a.a(:1)", 70 + 48, contents)
+  expect_cost("at a.a(:1)", 70 + 48 + 4 * 5001, contents + "void undo() -> a\n")
+}
