@@ -1,0 +1,42 @@
+// Which lines of a report give its exception, and which count for its key.
+
+import ../retrace { Report }
+import ./host { begin, end, run }
+
+const contents = """
+  com.bank.NoFundsException -> id:
+  com.bank.LimitException -> xy:
+  com.bank.Ledger -> a:
+      1:3:void post():40:42 -> a
+      4:6:void undo():50:52 -> b
+  """
+
+const npe = "java.lang.NullPointerException"
+const post = "\tat a.a(SourceFile:1)"
+const plain_key = "0eca3ba6c67fd9831baf372a444f65fd"
+
+fn crash(lines: [Str]) -> Report {
+  run("{begin}Build: 1\n{lines.join("\n")}\n{end}", _ => contents).report(0)
+}
+
+expect crash([npe, post]).key == plain_key
+
+test "a header that's an exception's short name isn't taken for the exception" {
+  report = crash(["id: 7", npe, post])
+  expect report.exception == npe
+  expect report.key == plain_key
+}
+
+test "among names with no dot, the last that ends like an exception's is taken" {
+  report = crash(each(["id: 7", "xy: over", post], ["xy: over", "a: 5", post]))
+  expect report.exception == "com.bank.LimitException"
+  expect report.key == crash(["xy: over", post]).key
+}
+
+test "if no name ends like an exception's, the last is taken" {
+  expect crash(["java.lang.Throwable", "a: 5", post]).exception == "com.bank.Ledger"
+}
+
+test "a class that's named below the stack isn't taken" {
+  expect crash(["xy", each(post, "\t... 3 more"), npe]).exception == "com.bank.LimitException"
+}
