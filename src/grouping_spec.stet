@@ -6,11 +6,14 @@ part of grouping
 type Name = List<u8>
 
 // All that a line of a report can contribute.
-spec type Meaning = frame(Calls) | cause(Name?) | elision | text(Name?)
+spec type Meaning = frame(Calls) | cause(Name?) | elision | text(Mention?)
+
+// A class's readable name, and whether the report writes that class with a dot.
+spec data Mention { class: Name, has_dot: Bool }
 
 spec data Calls { mapped: List<Name> = [], unmapped: List<Name> = [] }
 spec data Stack { exception: Name? = none, frames: List<Calls> = [] }
-spec data Crash { earlier: List<Stack> = [], last: Stack = Stack {}, has_ended: Bool = false }
+spec data Crash { earlier: List<Stack> = [], last: Stack = Stack {}, has_ended: Bool = false, is_searching: Bool = true }
 
 spec fn meanings_of(lines: [ResolvedLine], mapping: Mapping) -> [Meaning] {
   lines.map(line => meaning_of(line, mapping))
@@ -22,11 +25,11 @@ spec fn meaning_of(line: ResolvedLine, mapping: Mapping) -> Meaning {
     return :cause(exception_in(cause, mapping))
   }
 
-  if is_elision(line.bytes) {
-    :elision
-  } else {
-    :text(exception_in(without_thread(line.bytes), mapping))
-  }
+  if is_elision(line.bytes) { return :elision }
+
+  text = without_thread(line.bytes)
+  class = exception_in(text, mapping) else return :text(none)
+  :text(Mention { class, has_dot: text.cut(':').0.has('.') })
 }
 
 spec fn calls_on(line: ResolvedLine) -> Calls {
@@ -60,21 +63,33 @@ spec fn crash_of(lines: [Meaning]) -> Crash {
 
 spec fn Crash.with_line(self, line: Meaning) -> Crash {
   match line {
-    :frame(calls) => if @has_ended {
-      self
-    } else {
-      Crash { ..self, last: Stack { ..@last, frames: @last.frames + [calls] } }
+    :frame(calls) => {
+      frames = if @has_ended { @last.frames } else { @last.frames + [calls] }
+      Crash { ..self, last: Stack { ..@last, frames }, is_searching: false }
     }
-    :cause(exception) => Crash { earlier: @stacks(), last: Stack { exception } }
-    :elision => Crash { ..self, has_ended: true }
-    :text(exception) => {
+    :cause(exception) => Crash { earlier: @stacks(), last: Stack { exception }, is_searching: false }
+    :elision => Crash {
+      ..self,
+      has_ended: true,
+      is_searching: @is_searching and not has_ending(@last.exception),
+    }
+    :text(mention) => {
       if not @last.frames.is_empty() { return Crash { ..self, has_ended: true } }
-      is_settled =
-        @last.exception is some(name) and (name.ends_with("Exception") or name.ends_with("Error"))
-      if is_settled or exception is none or not @earlier.is_empty() { return self }
-      Crash { ..self, last: Stack { exception } }
+      if @is_searching and mention is some(named) { @with_mention(named) } else { self }
     }
   }
+}
+
+// The exception is the first class with a dot and the ending, or else the last with the ending, or
+// else the last of all.
+spec fn Crash.with_mention(self, mention: Mention) -> Crash {
+  taken = Crash { ..self, last: Stack { exception: mention.class } }
+  if has_ending(mention.class) { return Crash { ..taken, is_searching: not mention.has_dot } }
+  if has_ending(@last.exception) { self } else { taken }
+}
+
+spec fn has_ending(class: Name?) -> Bool {
+  class is some(name) and (name.ends_with("Exception") or name.ends_with("Error"))
 }
 
 spec fn Crash.stacks(self) -> List<Stack> { @earlier + [@last] }

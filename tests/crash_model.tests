@@ -1,5 +1,5 @@
 // Draws a crash in the terms of the source, and prints it as a drawn build would. The key and the
-// exception are worked out from the crash alone, so they're the same for every build.
+// exception are worked out from the crash, and from which classes that build's report names.
 
 import codec
 import json
@@ -31,7 +31,16 @@ data Crash {
   later_thread: List<Method>,
 } where causes.size <= 6 and later_thread.size <= 8
 
-data Build { number: u8, first_line: u16, inlines: [Bool; 8], shares_names: Bool, is_cr_lf: Bool }
+data Build {
+  number: u8,
+  first_line: u16,
+  inlines: [Bool; 8],
+  shares_names: Bool,
+  is_cr_lf: Bool,
+  has_package: Bool,
+  // Every report has the header "id: 7". If this class is mapped, its short name is "id".
+  called_id: Class?,
+}
 
 fn Method.is_mapped(self) -> Bool { self is not :draw | :layout }
 
@@ -47,7 +56,9 @@ fn Method.readable(self) -> Text {
 type Printer { build: Build, report: Text = "", entries: Text = "", line: Int }
 
 fn Printer.short_name(self, class: Class) -> Text {
-  if class.is_mapped { "p.e{(Int(class) + @build.number) % 3}" } else { class.readable }
+  if not class.is_mapped { return class.readable }
+  if @build.called_id == class { return "id" }
+  (if @build.has_package { "p." } else { "" }) + "e{(Int(class) + @build.number) % 3}"
 }
 
 fn Printer.mapping(self) -> Text {
@@ -91,7 +102,7 @@ fn Printer.add_thrown(edit self, heading: Str, thrown: Thrown) {
 
 fn printed(crash: Crash, build: Build) -> Printer {
   var printer = Printer { build, line: build.first_line }
-  printer.report.add("{begin}Build: {build.number}\nDevice: Pixel\nos.name: Linux\n")
+  printer.report.add("{begin}Build: {build.number}\nDevice: Pixel\nos.name: Linux\nid: 7\n")
   if crash.mentioned is some(class) { printer.report.add("{printer.short_name(class)}\n") }
   printer.add_thrown(
     if crash.names_thread { `Exception in thread "io: 1" ` } else { "" },
@@ -106,9 +117,15 @@ fn printed(crash: Crash, build: Build) -> Printer {
   printer
 }
 
-fn expected_exception(crash: Crash) -> Text {
-  if crash.mentioned is some(class) and class.is_named_as_exception { return class.readable }
-  crash.first.stack.class.readable
+fn classes_named(crash: Crash, build: Build) -> List<Class> {
+  header = if build.called_id?.is_mapped == true { build.called_id } else { none }
+  [header, crash.mentioned, crash.first.stack.class].filter_map(class => class)
+}
+
+fn expected_exception(crash: Crash, printer: Printer) -> Text {
+  likely = classes_named(crash, printer.build).filter(class => class.is_named_as_exception)
+  with_dots = likely.filter(class => printer.short_name(class).has('.'))
+  (with_dots.first() else likely.last() else crash.first.stack.class).readable
 }
 
 // An exception with no stack at all takes the next one below it. That's an open question in
@@ -121,10 +138,10 @@ fn counted_methods(thrown: Thrown, below: [Method]) -> List<Method> {
   below
 }
 
-fn expected_key(crash: Crash) -> Text {
+fn expected_key(crash: Crash, first_exception: Str) -> Text {
   var chain = List<Text>()
   for at, thrown in [crash.first] + crash.causes {
-    exception = if at == 0 { expected_exception(crash) } else { thrown.stack.class.readable }
+    exception = if at == 0 { first_exception } else { thrown.stack.class.readable }
     methods = counted_methods(thrown, if at == crash.causes.size { crash.later_thread } else { [] })
     written = methods.filter(method => method is :post | :undo | :audit)
     counted = if written.is_empty() {
@@ -140,7 +157,7 @@ fn expected_key(crash: Crash) -> Text {
   codec.hex(sha256.sha256("[{chain.join(",")}]")[..16])
 }
 
-test "a crash has one key and one exception in any two builds" (crash: Crash, builds: [Build; 2]) {
+test "a crash has the model's key and exception in any build" (crash: Crash, builds: [Build; 2]) {
   // Their numbers differ, so that each is read with its own mapping.
   first = printed(crash, Build { ..builds[0], number: builds[0].number & 0xfe })
   second = printed(crash, Build { ..builds[1], number: builds[1].number | 1 })
@@ -148,18 +165,30 @@ test "a crash has one key and one exception in any two builds" (crash: Crash, bu
     if build == "{first.build.number}" { first.mapping() } else { second.mapping() }
   })
 
-  for at in 0..2 {
-    expect outcome.report(at).exception == expected_exception(crash)
-    expect outcome.report(at).key == expected_key(crash)
+  for at, printer in [first, second] {
+    exception = expected_exception(crash, printer)
+    expect outcome.report(at).exception == exception
+    expect outcome.report(at).key == expected_key(crash, exception)
+  }
+}
+
+test "no header takes the place of a class that's named as an exception" (
+  crash: Crash,
+  build: Build,
+) {
+  printer = printed(Crash { ..crash, mentioned: none }, build)
+  thrown = crash.first.stack.class
+  if thrown.is_named_as_exception {
+    expect run(printer.report, _ => printer.mapping()).report(0).exception == thrown.readable
   }
 }
 
 test "no cut gives a report an exception that it didn't name" (crash: Crash, build: Build) {
   printer = printed(crash, build)
-  named = [crash.mentioned, crash.first.stack.class].filter_map(class => class?.readable)
+  named = classes_named(crash, build).map(class => class.readable)
 
-  // The exception is within the first seven lines.
-  for size in begin.size + 1..printer.report.lines()[..7].sum(line => line.size + 1) {
+  // The exception is within the first eight lines.
+  for size in begin.size + 1..printer.report.lines()[..8].sum(line => line.size + 1) {
     report = run(printer.report.bytes[..size], _ => printer.mapping()).report(0)
     if report.exception is some(exception) { expect named.has(exception) }
   }
