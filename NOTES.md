@@ -9,10 +9,6 @@
    the accessor's number makes no difference. Stored keys treat lambdas that way, and the rest follow.
 3. **Should an exception with no stack take the frames below it?** It does, even a suppressed exception's
    or a later thread's, so one such crash can get many keys. A later thread's `Caused by:` counts too.
-4. **Should a header be taken for the exception?** `id: 7` is, in a build where `id` is the short name
-   of a class that ends in `Exception` or `Error`. That build's crashes then get that exception, and other keys.
-   So is a message's second line, below an exception with neither ending. The text alone can't tell these
-   apart, but a blank line after the headers could.
 5. **Should a class of the app count if its mapping leaves it out?** It's taken for the platform's, so a
    class that keeps its name, and that only some builds list, gives two keys.
 6. **Should a frame that isn't recognized end a key's stack?** It does, as any other text does. So below
@@ -23,7 +19,7 @@
 8. **Should a mapping that was cut off be refused?** It's only noticed if the last line is bad. Otherwise a lost
    method's frames get another method's name. The backend could check each download, or this could check R8's hash.
 
-Questions 4 and 5 are breaches of rule 6. But mending any of 1 to 7 would change whole reports' keys,
+Question 5 is a breach of rule 6. But mending any of 1 to 7 would change whole reports' keys,
 which rule 9 leaves to the owner.
 
 ## Rules that must always hold
@@ -35,7 +31,8 @@ which rule 9 leaves to the owner.
 4. A pause loses nothing, repeats nothing and lets nothing overtake the waiting report.
 5. What comes out doesn't depend on how the stream was cut into chunks.
 6. A crash that reads the same gets the same key, whatever its build, short names and line numbers.
-   The one exception is a method that only some builds mark as synthesized. See questions 4 and 5.
+   The one exception is a method that only some builds mark as synthesized. See question 5, and the
+   limits that README.md gives for finding the exception.
 7. No report and no mapping, however damaged, crashes the backend.
 8. A whole report comes out with the same text, status, exception and key, whatever came before it in
    the stream and wherever that was cut off.
@@ -99,6 +96,6 @@ Keys
   that a marked and an unmarked method share is shown once.
 - Frames of unmapped classes count only in a stack where no other call does. Then all but accessors count.
 - An ambiguous frame counts as the set of its readings, so it doesn't group with any one of them.
-- The exception is the first class named before the frames that ends in `Exception` or `Error`, or
-  else the last class named there.
+- The search for the exception goes no further than the first frame or `Caused by:`. It goes past a
+  `... 3 more` only if no class so far ends in `Exception` or `Error`.
 - A class's name with neither a colon nor a line break after it may have been cut off, so it names nothing.

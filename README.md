@@ -101,6 +101,14 @@ If several readings of a frame remain possible, each line says which one it belo
       1:4:void confirm():25:28 -> a
       # {"id":"calls","methods":["com.bank.Ledger.post"]}
 
+**The exception** is one of the classes named before the stack. The search stops at the first that the
+report writes with a dot, and whose readable name ends in `Exception` or `Error`. If there's none, it
+takes the last with such an ending, or else the last class named. The text can't always settle this:
+
+- If `id` is the short name of a class with that ending, the header `id: 7` still wins over an exception
+  without it, such as `java.lang.Throwable`. A header with a dot, such as `a.b: 7`, can win over any.
+- If the exception lacks the dot or the ending, a later line of its message that names a class can win.
+
 **A key** leaves out the compiler's own methods, though they stay in the text. Those include lambdas'
 wrappers, accessors such as `access$000`, and methods that the mapping marks:
 
@@ -135,8 +143,8 @@ These are proved for all input. Each says where its proof stops.
   line, and that impossible readings are dropped. Where neighbors contradict the lists of calls, it's
   proved that each keeps a reading, and only tested that it keeps them all.
 - **Keys.** A key and an exception are made from readable names alone, as src/grouping_spec.stet says.
-  Two reports share them if, line for line, they give the same exceptions and counted calls, whatever
-  their mappings. A frame's source lines and the order of its readings don't count. Reading an
+  Two reports share them if, line for line, they give the same counted calls and the same classes,
+  each with a dot in both or in neither, whatever their mappings. A frame's source lines and the order of its readings don't count. Reading an
   exception's class or a `... 3 more` from a line, telling which methods are the compiler's, and the
   exact JSON that's hashed are only tested. So is that inlining makes no difference to a key if each
   frame has one reading. A frame with no line may get more readings from inlining, and so another key.

@@ -50,24 +50,29 @@ fn sections_of(lines: [ResolvedLine], mapping: Mapping) -> List<Section> {
   claim result.size > 0
   claim stacks_in(result) == crash_of(meanings_of(lines, mapping)).stacks()
 
-  var sections: List<Section> = [Section {}], is_in_stack = true
+  var sections: List<Section> = [Section {}], is_in_stack = true, is_searching = true
   for done, line in lines {
     spec crash = crash_of(meanings_of(lines, mapping)[..done])
 
     invariant stacks_in(sections) == crash.stacks() and is_in_stack == not crash.has_ended
+    invariant is_searching == crash.is_searching
+      and (not is_searching or crash.last.frames.is_empty())
 
     prove crash_of(meanings_of(lines, mapping)[..done + 1])
       == crash.with_line(meaning_of(line, mapping))
     edit section = sections[sections.size - 1]
     if line.frame is not none {
       if is_in_stack { section.frames.push(line) }
+      is_searching = false
     } else if line.bytes.strip_prefix("Caused by: ") is some(cause) {
       sections.push(Section { exception: exception_in(cause, mapping) })
       is_in_stack = true
+      is_searching = false
     } else if not section.frames.is_empty() or is_elision(line.bytes) {
       is_in_stack = false
-    } else if sections.size == 1 and not is_named_as_exception(section.exception else "") {
-      section.exception = exception_in(without_thread(line.bytes), mapping) else section.exception
+      if is_named_as_exception(section.exception else "") { is_searching = false }
+    } else if is_searching {
+      is_searching = not section.consider(without_thread(line.bytes), mapping)
     }
   }
 
@@ -78,8 +83,15 @@ pub fn class_named_on(line: [u8], mapping: Mapping) -> Text? {
   exception_in(line.strip_prefix("Caused by: ") else without_thread(line), mapping)
 }
 
-// A header such as "id: 7" may happen to be a class's short name, so the search for the exception
-// goes on until it meets a name that leaves no doubt.
+// Takes the line's class if it's the best so far, and returns whether it leaves no doubt. A name
+// with no dot does leave some, since a header such as "id: 7" may happen to be a short name.
+fn Section.consider(edit self, line: [u8], mapping: Mapping) -> Bool {
+  class = exception_in(line, mapping) else return false
+  is_likely = is_named_as_exception(class)
+  if is_likely or not is_named_as_exception(@exception else "") { @exception = class }
+  is_likely and line.cut(':').0.has('.')
+}
+
 fn is_named_as_exception(class: Str) -> Bool {
   class.ends_with("Exception") or class.ends_with("Error")
 }

@@ -13,7 +13,13 @@ spec data Mention { class: Name, has_dot: Bool }
 
 spec data Calls { mapped: List<Name> = [], unmapped: List<Name> = [] }
 spec data Stack { exception: Name? = none, frames: List<Calls> = [] }
-spec data Crash { earlier: List<Stack> = [], last: Stack = Stack {}, has_ended: Bool = false, is_searching: Bool = true }
+
+spec data Crash {
+  earlier: List<Stack> = [],
+  last: Stack = Stack {},
+  has_ended: Bool = false,
+  is_searching: Bool = true,
+}
 
 spec fn meanings_of(lines: [ResolvedLine], mapping: Mapping) -> [Meaning] {
   lines.map(line => meaning_of(line, mapping))
@@ -67,7 +73,11 @@ spec fn Crash.with_line(self, line: Meaning) -> Crash {
       frames = if @has_ended { @last.frames } else { @last.frames + [calls] }
       Crash { ..self, last: Stack { ..@last, frames }, is_searching: false }
     }
-    :cause(exception) => Crash { earlier: @stacks(), last: Stack { exception }, is_searching: false }
+    :cause(exception) => Crash {
+      earlier: @stacks(),
+      last: Stack { exception },
+      is_searching: false,
+    }
     :elision => Crash {
       ..self,
       has_ended: true,

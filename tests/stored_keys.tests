@@ -49,10 +49,6 @@ test "a later thread's cause counts" {
   expect key_of("e;at a.a(:1);Thread 2:;e;at a.b();{cause}") == key_of("e;at a.a(:1);{cause}")
 }
 
-test "a header that's an exception's short name is taken for the exception" {
-  expect key_of("e: 7;java.lang.Error;at a.a(:1)") == key_of("e;at a.a(:1)")
-}
-
 test "a class that a mapping leaves out doesn't count, though it reads the same" {
   expect key_of("e;at Bank.post(Bank.java:7);at a.a(:2)") == key_of("e;at a.a(:2)")
 }
