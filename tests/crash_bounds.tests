@@ -13,6 +13,8 @@ const contents = """
 
 const npe = "java.lang.NullPointerException"
 const post = "\tat a.a(SourceFile:1)"
+const undo = "\tat a.b(SourceFile:4)"
+const unrecognized = "\tat x.Y.z(:gms@20.18 (040700):1)"
 const plain_key = "0eca3ba6c67fd9831baf372a444f65fd"
 
 fn crash(lines: [Str]) -> Report {
@@ -39,4 +41,11 @@ test "if no name ends like an exception's, the last is taken" {
 
 test "a class that's named below the stack isn't taken" {
   expect crash(["xy", each(post, "\t... 3 more"), npe]).exception == "com.bank.LimitException"
+}
+
+test "crashes that differ below an unrecognized frame have different keys" {
+  above = "{npe}\n\tat x.Y.w(Y.java:1)\n{unrecognized}"
+  expect crash([above, post]).key == plain_key
+  expect crash([above, undo]).key == crash([npe, undo]).key
+  expect crash([above, post]).text.contains("{above}\n\tat com.bank.Ledger.post(Ledger.java:40)\n")
 }
