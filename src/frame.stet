@@ -38,6 +38,8 @@ pub fn Frame.parse(bytes: [u8]) -> Frame? {
   Frame { indent, module_prefix, class, method, file, line, ending: text[content.size..] }
 }
 
+pub fn without_indent(line: [u8]) -> [u8] { line[line.skip(0, spaces)..] }
+
 fn parse_path(path: Str) -> (Str, Str, Str)? {
   claim if result is some(names) { spells_path(path, names.0, names.1, names.2) }
   claim every names: (Str, Str, Str) {

@@ -6,7 +6,7 @@ import codec
 import json { Json }
 import sha256
 
-import ./frame { Frame }
+import ./frame { Frame, without_indent }
 import ./mapping { Mapping }
 import ./resolve { Call, Reading }
 

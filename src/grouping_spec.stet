@@ -6,7 +6,7 @@ part of grouping
 type Name = List<u8>
 
 // All that a line of a report can contribute.
-spec type Meaning = frame(Calls) | cause(Name?) | elision | text(Mention?)
+spec type Meaning = frame(Calls) | unrecognized_frame | cause(Name?) | elision | text(Mention?)
 
 // A class's readable name, and whether the report writes that class with a dot.
 spec data Mention { class: Name, has_dot: Bool }
@@ -27,6 +27,7 @@ spec fn meanings_of(lines: [ResolvedLine], mapping: Mapping) -> [Meaning] {
 
 spec fn meaning_of(line: ResolvedLine, mapping: Mapping) -> Meaning {
   if line.frame is not none { return :frame(calls_on(line)) }
+  if without_indent(line.bytes).starts_with("at ") { return :unrecognized_frame }
   if line.bytes.strip_prefix("Caused by: ") is some(cause) {
     return :cause(exception_in(cause, mapping))
   }
@@ -73,6 +74,7 @@ spec fn Crash.with_line(self, line: Meaning) -> Crash {
       frames = if @has_ended { @last.frames } else { @last.frames + [calls] }
       Crash { ..self, last: Stack { ..@last, frames }, is_searching: false }
     }
+    :unrecognized_frame => self
     :cause(exception) => Crash {
       earlier: @stacks(),
       last: Stack { exception },

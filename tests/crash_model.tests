@@ -183,6 +183,30 @@ test "no header takes the place of a class that's named as an exception" (
   }
 }
 
+table Unrecognized | rest: Str {
+  play_services    | "x.Y.z(:gms@20.18 (040700):1)"
+  with_jar         | "x.Y.z(Y.java:1) ~[y.jar:1.0]"
+  cut_off          | "x.Y.z(Y.ja"
+  bare             | ""
+}
+
+test "unrecognized frames change no key or exception, wherever they stand" (
+  crash: Crash,
+  build: Build,
+  added: List<(u8, Unrecognized)>,
+) {
+  printer = printed(crash, build)
+  indent = each("", "\t", "  \t ")
+  var lines = printer.report.split_inclusive('\n').map(line => copy line)
+  for (place, frame) in added {
+    lines.insert(1 + Int(place) % (lines.size - 1), "{indent}at {frame.rest}\n")
+  }
+
+  outcome = run(printer.report + lines.join(""), _ => printer.mapping())
+  expect outcome.report(1).key == outcome.report(0).key
+  expect outcome.report(1).exception == outcome.report(0).exception
+}
+
 test "no cut gives a report an exception that it didn't name" (crash: Crash, build: Build) {
   printer = printed(crash, build)
   named = classes_named(crash, build).map(class => class.readable)
