@@ -11,8 +11,6 @@
    or a later thread's, so one such crash can get many keys. A later thread's `Caused by:` counts too.
 5. **Should a class of the app count if its mapping leaves it out?** It's taken for the platform's, so a
    class that keeps its name, and that only some builds list, gives two keys.
-6. **Should a frame that isn't recognized end a key's stack?** It does, as any other text does. So below
-   one such as `at x.Y.z(:gms@20.18 (040700):1)`, different crashes share a key. It could be passed over.
 7. **Are `1:1:void post():7:7 -> a` and then `1:1:void undo():13:13 -> a` one inlined call, or two
    alternatives?** They're shown as `post` called by `undo`. If your compiler writes each caller's line as
    `:13`, and never `:13:13`, they should be alternatives. A real mapping would settle it.

@@ -117,6 +117,9 @@ wrappers, accessors such as `access$000`, and methods that the mapping marks:
 
 Only a build's own marks can be known, so a method that's marked in one build alone may give two keys.
 
+A line that begins with `at ` after any indent, but isn't a recognized frame, is passed over for the key
+and the exception. The frames on either side of it aren't neighbors.
+
 NOTES.md has the finer rules.
 
 ## What's proved and what's tested

@@ -64,6 +64,8 @@ fn sections_of(lines: [ResolvedLine], mapping: Mapping) -> List<Section> {
     if line.frame is not none {
       if is_in_stack { section.frames.push(line) }
       is_searching = false
+    } else if without_indent(line.bytes).starts_with("at ") {
+      continue  // This is a frame that wasn't recognized.
     } else if line.bytes.strip_prefix("Caused by: ") is some(cause) {
       sections.push(Section { exception: exception_in(cause, mapping) })
       is_in_stack = true

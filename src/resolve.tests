@@ -101,7 +101,8 @@ test "all that remain possible are kept" {
 }
 
 test "frames with something between them aren't neighbors" {
-  between = each("... 3 more", "at java.lang.reflect.Method.invoke(Native Method)")
+  between =
+    each("... 3 more", "at java.lang.reflect.Method.invoke(Native Method)", "at x.Y.z(:gms (1):1)")
   expect methods_of(["at a.y()", between, "at a.x(:1)"]) == ["post|undo|check", "", "pay"]
 }
 
