@@ -15,6 +15,7 @@ const npe = "java.lang.NullPointerException"
 const post = "\tat a.a(SourceFile:1)"
 const undo = "\tat a.b(SourceFile:4)"
 const unrecognized = "\tat x.Y.z(:gms@20.18 (040700):1)"
+const cause = "Caused by: java.io.IOException"
 const plain_key = "0eca3ba6c67fd9831baf372a444f65fd"
 
 fn crash(lines: [Str]) -> Report {
@@ -48,4 +49,30 @@ test "crashes that differ below an unrecognized frame have different keys" {
   expect crash([above, post]).key == plain_key
   expect crash([above, undo]).key == crash([npe, undo]).key
   expect crash([above, post]).text.contains("{above}\n\tat com.bank.Ledger.post(Ledger.java:40)\n")
+}
+
+test "an exception with no stack doesn't take a later thread's, or a suppressed one's" {
+  report = crash([npe, each("Thread 2:", "\tSuppressed: java.lang.Error"), post])
+  expect report.key == crash([npe]).key
+  expect report.text.contains("\tat com.bank.Ledger.post(Ledger.java:40)\n")
+}
+
+test "a later thread's cause doesn't count" {
+  thread = each("Thread 2:\njava.lang.Error", `Exception in thread "io" java.lang.Error`)
+  expect crash([npe, post, thread, undo, cause, undo]).key == plain_key
+}
+
+test "a cause below a suppressed exception counts" {
+  expect crash([npe, post, "\tSuppressed: java.lang.Error: two", "lines", undo, cause, undo]).key
+    == crash([npe, post, cause, undo]).key
+}
+
+test "a heading above the exception, or a message that starts like one, ends nothing" {
+  above = each(
+    "id: 7\nThread main:\n{npe}",
+    "id: 7\nException in thread \"main\" {npe}",
+    "{npe}: stuck\nThread 2 holds the lock\n",
+    "{unrecognized}\nThread main:\n{npe}",
+  )
+  expect crash([above, post]).key == plain_key
 }
