@@ -18,6 +18,8 @@ const synthetic_marks: List<Text> = [
   "$$ExternalSynthetic", "$$InternalSynthetic", "$$Lambda$", "$r8$lambda$", "-$$Nest$",
 ]
 
+const thread_prefix = `Exception in thread "`
+
 pub data ResolvedLine { bytes: [u8], frame: Frame?, readings: List<Reading> }
 
 pub data Summary { key: Text, exception: Text? }
@@ -103,8 +105,17 @@ fn is_elision(line: [u8]) -> Bool {
   line.trim().starts_with("... ") and line.trim().ends_with(" more")
 }
 
+fn is_suppressed(line: [u8]) -> Bool {
+  text = without_indent(line)
+  text.size < line.size and text.starts_with("Suppressed: ")
+}
+
+fn is_heading(line: [u8]) -> Bool {
+  line.starts_with(thread_prefix) or (line.starts_with("Thread ") and line.trim_end().ends_with(":"))
+}
+
 fn without_thread(line: [u8]) -> [u8] {
-  rest = line.strip_prefix(`Exception in thread "`) else return line
+  rest = line.strip_prefix(thread_prefix) else return line
   rest.cut_bytes(`" `).1 else line
 }
 

@@ -6,7 +6,14 @@ part of grouping
 type Name = List<u8>
 
 // All that a line of a report can contribute.
-spec type Meaning = frame(Calls) | unrecognized_frame | cause(Name?) | elision | text(Mention?)
+spec type Meaning =
+  | frame(Calls)
+  | unrecognized_frame
+  | cause(Name?)
+  | suppressed
+  | elision
+  | heading(Mention?)
+  | text(Mention?)
 
 // A class's readable name, and whether the report writes that class with a dot.
 spec data Mention { class: Name, has_dot: Bool }
@@ -17,8 +24,13 @@ spec data Stack { exception: Name? = none, frames: List<Calls> = [] }
 spec data Crash {
   earlier: List<Stack> = [],
   last: Stack = Stack {},
+  // The last stack takes no more frames.
   has_ended: Bool = false,
   is_searching: Bool = true,
+  // There has been a frame, or the class at which the search stops.
+  has_begun: Bool = false,
+  // Another thread's heading has come.
+  is_over: Bool = false,
 }
 
 spec fn meanings_of(lines: [ResolvedLine], mapping: Mapping) -> [Meaning] {
@@ -32,11 +44,17 @@ spec fn meaning_of(line: ResolvedLine, mapping: Mapping) -> Meaning {
     return :cause(exception_in(cause, mapping))
   }
 
+  if is_suppressed(line.bytes) { return :suppressed }
   if is_elision(line.bytes) { return :elision }
 
+  mention = mention_on(line, mapping)
+  if is_heading(line.bytes) { :heading(mention) } else { :text(mention) }
+}
+
+spec fn mention_on(line: ResolvedLine, mapping: Mapping) -> Mention? {
   text = without_thread(line.bytes)
-  class = exception_in(text, mapping) else return :text(none)
-  :text(Mention { class, has_dot: text.cut(':').0.has('.') })
+  class = exception_in(text, mapping) else return none
+  Mention { class, has_dot: text.cut(':').0.has('.') }
 }
 
 spec fn calls_on(line: ResolvedLine) -> Calls {
@@ -69,23 +87,22 @@ spec fn crash_of(lines: [Meaning]) -> Crash {
 }
 
 spec fn Crash.with_line(self, line: Meaning) -> Crash {
+  if @is_over or (@has_begun and line is :heading(_)) { return Crash { ..self, is_over: true } }
+
   match line {
     :frame(calls) => {
       frames = if @has_ended { @last.frames } else { @last.frames + [calls] }
-      Crash { ..self, last: Stack { ..@last, frames }, is_searching: false }
+      Crash { ..self, last: Stack { ..@last, frames }, is_searching: false, has_begun: true }
     }
     :unrecognized_frame => self
-    :cause(exception) => Crash {
-      earlier: @stacks(),
-      last: Stack { exception },
-      is_searching: false,
-    }
+    :cause(exception) => Crash { earlier: @stacks(), last: Stack { exception }, is_searching: false, has_begun: @has_begun }
+    :suppressed => Crash { ..self, has_ended: true, is_searching: false }
     :elision => Crash {
       ..self,
       has_ended: true,
       is_searching: @is_searching and not has_ending(@last.exception),
     }
-    :text(mention) => {
+    :heading(mention) | :text(mention) => {
       if not @last.frames.is_empty() { return Crash { ..self, has_ended: true } }
       if @is_searching and mention is some(named) { @with_mention(named) } else { self }
     }
@@ -96,7 +113,7 @@ spec fn Crash.with_line(self, line: Meaning) -> Crash {
 // else the last of all.
 spec fn Crash.with_mention(self, mention: Mention) -> Crash {
   taken = Crash { ..self, last: Stack { exception: mention.class } }
-  if has_ending(mention.class) { return Crash { ..taken, is_searching: not mention.has_dot } }
+  if has_ending(mention.class) { return Crash { ..taken, is_searching: not mention.has_dot, has_begun: mention.has_dot } }
   if has_ending(@last.exception) { self } else { taken }
 }
 
@@ -138,6 +155,15 @@ pub proof fn same_meaning_same_key(
 ) {
   require meanings_of(a, mapping_a) == meanings_of(b, mapping_b)
   claim summarize(a, mapping_a) == summarize(b, mapping_b)
+}
+
+// Nothing below a crash's end changes it.
+proof fn end_is_final(lines: [Meaning], end: Int) {
+  require 0 <= end <= lines.size, crash_of(lines[..end]).is_over
+  decreases lines.size
+  claim crash_of(lines) == crash_of(lines[..end])
+
+  if end < lines.size { end_is_final(lines[..lines.size - 1], end) }
 }
 
 // A frame's meaning doesn't depend on its lines, on the compiler's methods within a reading, or on

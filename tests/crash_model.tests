@@ -122,27 +122,51 @@ fn classes_named(crash: Crash, build: Build) -> List<Class> {
   [header, crash.mentioned, crash.first.stack.class].filter_map(class => class)
 }
 
+fn where_search_stops(crash: Crash, printer: Printer) -> Class? {
+  classes_named(crash, printer.build)
+    .first_where(class => class.is_named_as_exception and printer.short_name(class).has('.'))
+}
+
 fn expected_exception(crash: Crash, printer: Printer) -> Text {
   likely = classes_named(crash, printer.build).filter(class => class.is_named_as_exception)
-  with_dots = likely.filter(class => printer.short_name(class).has('.'))
-  (with_dots.first() else likely.last() else crash.first.stack.class).readable
+  (where_search_stops(crash, printer) else likely.last() else crash.first.stack.class).readable
 }
 
-// An exception with no stack at all takes the next one below it. That's an open question in
-// NOTES.md.
+// Without either of these, a heading may be that of the crash's own thread.
+fn is_ended_by_heading(crash: Crash, printer: Printer) -> Bool {
+  stacks =
+    ([crash.first] + crash.causes).flat_map(thrown => [some(thrown.stack), thrown.suppressed])
+  where_search_stops(crash, printer) is not none
+    or stacks.any(stack => stack is some(own) and not own.methods.is_empty())
+}
+
 fn counted_methods(thrown: Thrown, below: [Method]) -> List<Method> {
-  for stack in [some(thrown.stack), thrown.suppressed] {
-    if stack is some(own) and (own.is_elided or not own.methods.is_empty()) { return own.methods }
+  is_open =
+    thrown.stack.methods.is_empty() and not thrown.stack.is_elided and thrown.suppressed is none
+  if is_open { below } else { thrown.stack.methods }
+}
+
+fn key_of(chain: [Text]) -> Text { codec.hex(sha256.sha256("[{chain.join(",")}]")[..16]) }
+
+fn json_of(exception: Str, calls: List<Text>) -> Text {
+  "\{\"exception\":\"{exception}\",\"calls\":{json.encode(calls)}}"
+}
+
+fn expected_key(crash: Crash, printer: Printer) -> Text {
+  first_exception = expected_exception(crash, printer)
+
+  // If the search stops at a header, even the crash's own heading comes too late.
+  if crash.names_thread
+      and crash.mentioned is not none
+      and crash.mentioned == where_search_stops(crash, printer) {
+    return key_of([json_of(first_exception, [])])
   }
 
-  below
-}
-
-fn expected_key(crash: Crash, first_exception: Str) -> Text {
+  below: List<Method> = if is_ended_by_heading(crash, printer) { [] } else { crash.later_thread }
   var chain = List<Text>()
   for at, thrown in [crash.first] + crash.causes {
     exception = if at == 0 { first_exception } else { thrown.stack.class.readable }
-    methods = counted_methods(thrown, if at == crash.causes.size { crash.later_thread } else { [] })
+    methods = counted_methods(thrown, if at == crash.causes.size { below } else { [] })
     written = methods.filter(method => method is :post | :undo | :audit)
     counted = if written.is_empty() {
       methods.filter(method => method != :wrapper)
@@ -151,10 +175,10 @@ fn expected_key(crash: Crash, first_exception: Str) -> Text {
     }
 
     calls = counted.first_items(5).map(method => method.readable())
-    chain.push("\{\"exception\":\"{exception}\",\"calls\":{json.encode(calls)}}")
+    chain.push(json_of(exception, calls))
   }
 
-  codec.hex(sha256.sha256("[{chain.join(",")}]")[..16])
+  key_of(chain)
 }
 
 test "a crash has the model's key and exception in any build" (crash: Crash, builds: [Build; 2]) {
@@ -166,9 +190,8 @@ test "a crash has the model's key and exception in any build" (crash: Crash, bui
   })
 
   for at, printer in [first, second] {
-    exception = expected_exception(crash, printer)
-    expect outcome.report(at).exception == exception
-    expect outcome.report(at).key == expected_key(crash, exception)
+    expect outcome.report(at).exception == expected_exception(crash, printer)
+    expect outcome.report(at).key == expected_key(crash, printer)
   }
 }
 
@@ -205,6 +228,24 @@ test "unrecognized frames change no key or exception, wherever they stand" (
   outcome = run(printer.report + lines.join(""), _ => printer.mapping())
   expect outcome.report(1).key == outcome.report(0).key
   expect outcome.report(1).exception == outcome.report(0).exception
+}
+
+test "nothing in a later thread changes a key or an exception" (
+  crash: Crash,
+  other: Crash,
+  build: Build,
+) {
+  var printer = printed(crash, build)
+  if not is_ended_by_heading(crash, printer) { return }
+
+  heading = each("Thread 2:\n", `Exception in thread "io" `)
+  printer.report = printer.report.cut_text("\nThread 2:").0 + "\n"
+  printer.add_thrown(heading, other.first)
+  for cause in other.causes { printer.add_thrown("Caused by: ", cause) }
+
+  report = run(printer.report, _ => printer.mapping()).report(0)
+  expect report.exception == expected_exception(crash, printer)
+  expect report.key == expected_key(crash, printer)
 }
 
 test "no cut gives a report an exception that it didn't name" (crash: Crash, build: Build) {
