@@ -7,8 +7,6 @@
 2. **Should a reading that has only the compiler's methods make a frame ambiguous in a key?** It does, as
    an empty reading. So a frame that may be `post` or `access$000` doesn't group with plain `post`, though
    the accessor's number makes no difference. Stored keys treat lambdas that way, and the rest follow.
-3. **Should an exception with no stack take the frames below it?** It does, even a suppressed exception's
-   or a later thread's, so one such crash can get many keys. A later thread's `Caused by:` counts too.
 5. **Should a class of the app count if its mapping leaves it out?** It's taken for the platform's, so a
    class that keeps its name, and that only some builds list, gives two keys.
 7. **Are `1:1:void post():7:7 -> a` and then `1:1:void undo():13:13 -> a` one inlined call, or two
@@ -36,6 +34,7 @@ which rule 9 leaves to the owner.
    the stream and wherever that was cut off.
 9. Keys are stored, so a whole report's key changes only where the owner asks for that.
 10. A report that's too large comes out whole and unchanged, and changes nothing about any other report.
+11. Apart from `Build:`, nothing below a crash's end changes a restored report's key or exception.
 
 ## Other rules
 Formats
@@ -86,7 +85,6 @@ Keys
 - Only a restored report has a key, which is 32 hex digits.
 - A key covers the first stack and each unindented `Caused by:`, by exception class and top five calls.
 - Messages, lines, suppressed exceptions, later threads and the compiler's own methods don't count.
-  Question 3 has the cases in which a suppressed exception or a later thread does.
 - The compiler's own methods use up none of the five calls. They are the marked ones, accessors
   (`access$` and then only digits), and any whose class or name has `$$ExternalSynthetic`,
   `$$InternalSynthetic`, `$$Lambda$`, `$r8$lambda$` or `-$$Nest$`.
@@ -94,6 +92,7 @@ Keys
   that a marked and an unmarked method share is shown once.
 - Frames of unmapped classes count only in a stack where no other call does. Then all but accessors count.
 - An ambiguous frame counts as the set of its readings, so it doesn't group with any one of them.
-- The search for the exception goes no further than the first frame or `Caused by:`. It goes past a
-  `... 3 more` only if no class so far ends in `Exception` or `Error`.
+- The search for the exception goes no further than the first frame, `Caused by:` or `Suppressed:`. It
+  goes past a `... 3 more` only if no class so far ends in `Exception` or `Error`.
+- Any recognized frame lets a heading below it end the crash, even a suppressed exception's.
 - A class's name with neither a colon nor a line break after it may have been cut off, so it names nothing.

@@ -109,6 +109,19 @@ takes the last with such an ending, or else the last class named. The text can't
   without it, such as `java.lang.Throwable`. A header with a dot, such as `a.b: 7`, can win over any.
 - If the exception lacks the dot or the ending, a later line of its message that names a class can win.
 
+**Other stacks** are restored, but don't count for the key or the exception. An indented line that begins
+`Suppressed: ` ends the stack above it, even an empty one, and a later unindented `Caused by:` still counts.
+A thread's *heading* is an unindented line that begins `Exception in thread "`, or that begins `Thread `
+and ends with a colon, apart from white space. Below a frame, or below the line at which the search for the
+exception stopped, a heading ends the crash. These rules have limits too:
+
+- If there's no frame above a heading, and the exception lacks the dot or the ending, that heading ends
+  nothing. The crash can then take the later thread's exception, frames and causes.
+- A thread that's introduced in any other way, such as `"io" prio=5`, ends nothing either. Its causes
+  count, and so do its frames if the stack above is empty.
+- A line of a message that looks like a heading ends the crash early. So does the crash's own heading, if
+  a frame or a header such as `a.b: 7` stands above it.
+
 **A key** leaves out the compiler's own methods, though they stay in the text. Those include lambdas'
 wrappers, accessors such as `access$000`, and methods that the mapping marks:
 
@@ -147,8 +160,9 @@ These are proved for all input. Each says where its proof stops.
   proved that each keeps a reading, and only tested that it keeps them all.
 - **Keys.** A key and an exception are made from readable names alone, as src/grouping_spec.stet says.
   Two reports share them if, line for line, they give the same counted calls and the same classes,
-  each with a dot in both or in neither, whatever their mappings. A frame's source lines and the order of its readings don't count. Reading an
-  exception's class or a `... 3 more` from a line, telling which methods are the compiler's, and the
+  each with a dot in both or in neither, whatever their mappings. A frame's source lines and the order of its readings don't count. Lines below a
+  crash's end add nothing, though it's only tested that they can't narrow a frame above it. Reading an
+  exception's class, a heading, a `Suppressed:` or a `... 3 more` from a line, telling which methods are the compiler's, and the
   exact JSON that's hashed are only tested. So is that inlining makes no difference to a key if each
   frame has one reading. A frame with no line may get more readings from inlining, and so another key.
 - **Damage.** No report or mapping makes the library panic or loop forever. The proof says nothing of

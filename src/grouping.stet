@@ -53,12 +53,16 @@ fn sections_of(lines: [ResolvedLine], mapping: Mapping) -> List<Section> {
   claim stacks_in(result) == crash_of(meanings_of(lines, mapping)).stacks()
 
   var sections: List<Section> = [Section {}], is_in_stack = true, is_searching = true
+
+  // Until the crash has begun, a heading may be that of its own thread.
+  var has_begun = false
   for done, line in lines {
     spec crash = crash_of(meanings_of(lines, mapping)[..done])
 
     invariant stacks_in(sections) == crash.stacks() and is_in_stack == not crash.has_ended
-    invariant is_searching == crash.is_searching
-      and (not is_searching or crash.last.frames.is_empty())
+    invariant is_searching == crash.is_searching and has_begun == crash.has_begun
+    invariant not crash.is_over
+      and if is_searching { crash.last.frames.is_empty() and not has_begun }
 
     prove crash_of(meanings_of(lines, mapping)[..done + 1])
       == crash.with_line(meaning_of(line, mapping))
@@ -66,17 +70,25 @@ fn sections_of(lines: [ResolvedLine], mapping: Mapping) -> List<Section> {
     if line.frame is not none {
       if is_in_stack { section.frames.push(line) }
       is_searching = false
+      has_begun = true
     } else if without_indent(line.bytes).starts_with("at ") {
       continue  // This is a frame that wasn't recognized.
     } else if line.bytes.strip_prefix("Caused by: ") is some(cause) {
       sections.push(Section { exception: exception_in(cause, mapping) })
       is_in_stack = true
       is_searching = false
+    } else if is_suppressed(line.bytes) {
+      is_in_stack = false
+      is_searching = false
+    } else if has_begun and is_heading(line.bytes) {
+      proof end_is_final(meanings_of(lines, mapping), done + 1)
+      break
     } else if not section.frames.is_empty() or is_elision(line.bytes) {
       is_in_stack = false
       if is_named_as_exception(section.exception else "") { is_searching = false }
     } else if is_searching {
-      is_searching = not section.consider(without_thread(line.bytes), mapping)
+      has_begun = section.consider(without_thread(line.bytes), mapping)
+      is_searching = not has_begun
     }
   }
 
@@ -111,7 +123,8 @@ fn is_suppressed(line: [u8]) -> Bool {
 }
 
 fn is_heading(line: [u8]) -> Bool {
-  line.starts_with(thread_prefix) or (line.starts_with("Thread ") and line.trim_end().ends_with(":"))
+  line.starts_with(thread_prefix)
+    or (line.starts_with("Thread ") and line.trim_end().ends_with(":"))
 }
 
 fn without_thread(line: [u8]) -> [u8] {

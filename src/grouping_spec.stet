@@ -45,10 +45,8 @@ spec fn meaning_of(line: ResolvedLine, mapping: Mapping) -> Meaning {
   }
 
   if is_suppressed(line.bytes) { return :suppressed }
-  if is_elision(line.bytes) { return :elision }
-
-  mention = mention_on(line, mapping)
-  if is_heading(line.bytes) { :heading(mention) } else { :text(mention) }
+  if is_heading(line.bytes) { return :heading(mention_on(line, mapping)) }
+  if is_elision(line.bytes) { :elision } else { :text(mention_on(line, mapping)) }
 }
 
 spec fn mention_on(line: ResolvedLine, mapping: Mapping) -> Mention? {
@@ -95,7 +93,12 @@ spec fn Crash.with_line(self, line: Meaning) -> Crash {
       Crash { ..self, last: Stack { ..@last, frames }, is_searching: false, has_begun: true }
     }
     :unrecognized_frame => self
-    :cause(exception) => Crash { earlier: @stacks(), last: Stack { exception }, is_searching: false, has_begun: @has_begun }
+    :cause(exception) => Crash {
+      earlier: @stacks(),
+      last: Stack { exception },
+      is_searching: false,
+      has_begun: @has_begun,
+    }
     :suppressed => Crash { ..self, has_ended: true, is_searching: false }
     :elision => Crash {
       ..self,
@@ -113,7 +116,10 @@ spec fn Crash.with_line(self, line: Meaning) -> Crash {
 // else the last of all.
 spec fn Crash.with_mention(self, mention: Mention) -> Crash {
   taken = Crash { ..self, last: Stack { exception: mention.class } }
-  if has_ending(mention.class) { return Crash { ..taken, is_searching: not mention.has_dot, has_begun: mention.has_dot } }
+  if has_ending(mention.class) {
+    return Crash { ..taken, is_searching: not mention.has_dot, has_begun: mention.has_dot }
+  }
+
   if has_ending(@last.exception) { self } else { taken }
 }
 

@@ -76,3 +76,29 @@ test "a heading above the exception, or a message that starts like one, ends not
   )
   expect crash([above, post]).key == plain_key
 }
+
+test "a heading is unindented, and may have white space after its colon" {
+  (line, is_heading) = each(
+    ("Thread 2: \t\r", true),
+    ("Thread :", true),
+    (`Exception in thread "`, true),
+    (" Thread 2:", false),
+    ("Thread 2: waiting", false),
+    ("Threads:", false),
+    (` Exception in thread "io" java.lang.Error`, false),
+  )
+  expect crash([npe, post, line, cause]).key
+    == if is_heading { plain_key } else { crash([npe, post, cause]).key }
+}
+
+test "a heading ends the crash even below a frame that doesn't count" {
+  expect crash(["xy", "\tSuppressed: xy", post, "Thread 2:", cause]).key == crash(["xy"]).key
+}
+
+test "a message that only looks like a suppressed exception doesn't end the stack" {
+  expect crash([npe, each("Suppressed: xy", "\tSuppressed:xy"), post]).key == plain_key
+}
+
+test "a class in a suppressed exception's message isn't the exception" {
+  expect crash(["xy", "  Suppressed: id: two", npe, post]).key == crash(["xy"]).key
+}

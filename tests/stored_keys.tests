@@ -38,17 +38,6 @@ expect key_of("at java.base@17/x.Z.run()") == "ab7f769dd5b680ec39cab2c277a6f30b"
 // [{"calls":["Bank.zähle\"<\\/>&😀"]}]
 expect key_of("at a.b()") == "ae3ecf0c7f3165fba4a1bbf9dbc368d2"
 
-// The rest are open questions in NOTES.md.
-test "an exception with no stack takes a suppressed one's, or a later thread's" {
-  below = each("\tSuppressed: java.lang.Error", "Thread 2:")
-  expect key_of("e;{below};at a.a(:1)") == key_of("e;at a.a(:1)")
-}
-
-test "a later thread's cause counts" {
-  cause = "Caused by: e;at a.a(:2)"
-  expect key_of("e;at a.a(:1);Thread 2:;e;at a.b();{cause}") == key_of("e;at a.a(:1);{cause}")
-}
-
 test "a class that a mapping leaves out doesn't count, though it reads the same" {
   expect key_of("e;at Bank.post(Bank.java:7);at a.a(:2)") == key_of("e;at a.a(:2)")
 }
