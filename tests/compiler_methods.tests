@@ -94,3 +94,11 @@ test "stored keys hold for a lambda that's one of several readings, or in an unm
   expect crash("at a.a()\n", contents).key == "093638345392b78b8ee2bea49d651cce"
   expect crash("at View$$Lambda$1.run()\n", contents).key == "572ba194b71f4cc2ff20709cb00e5427"
 }
+
+test "a lambda's number doesn't split a key in a stack of unmapped classes" {
+  below = "\tat x.Y.w(Y.java:1)\n"
+  lambda = "\tat x.Y$$Lambda${each("1", "2", "2/0x0000000800c03000")}.run(Unknown Source)\n"
+  report = crash(lambda + below, third_table)
+  expect report.key == crash(below, third_table).key
+  expect report.text == report.original
+}
