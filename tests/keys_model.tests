@@ -7,16 +7,22 @@ import sha256
 import ../retrace { Report }
 import ./host { begin, run }
 
-table Method       | class: Str | returns: Str | simple_name: Str | parameters: Str | is_accessor: Bool {
-  post             | "App"      | "void"       | "post"           | "long"          | false
-  overload         | "App"      | "void"       | "post"           | "int"           | false
-  other_result     | "App"      | "int"        | "post"           | "long"          | false
-  other_class      | "access$0" | "void"       | "post"           | "long"          | false
-  accessor         | "App"      | "void"       | "access$000"     | ""              | true
-  short_accessor   | "Job"      | "void"       | "access$7"       | ""              | true
-  no_digits        | "App"      | "void"       | "access$"        | ""              | false
-  not_just_digits  | "App"      | "void"       | "access$1x"      | ""              | false
-  not_at_the_start | "App"      | "void"       | "myaccess$10"    | ""              | false
+table Method       | class: Str                       | returns: Str | simple_name: Str | parameters: Str | is_made_up: Bool {
+  post             | "App"                            | "void"       | "post"           | "long"          | false
+  overload         | "App"                            | "void"       | "post"           | "int"           | false
+  other_result     | "App"                            | "int"        | "post"           | "long"          | false
+  other_class      | "access$0"                       | "void"       | "post"           | "long"          | false
+  accessor         | "App"                            | "void"       | "access$000"     | ""              | true
+  short_accessor   | "Job"                            | "void"       | "access$7"       | ""              | true
+  lambda           | "Job$$Lambda$1"                  | "void"       | "run"            | ""              | true
+  external         | "Job$$ExternalSyntheticLambda0"  | "void"       | "run"            | ""              | true
+  internal_lambda  | "Job$$InternalSyntheticLambda$1" | "void"       | "run"            | ""              | true
+  lambda_body      | "App"                            | "void"       | "$r8$lambda$x"   | ""              | true
+  nest             | "App"                            | "void"       | "-$$Nest$mpost"  | ""              | true
+  one_dollar       | "Job$Lambda$1"                   | "void"       | "run"            | ""              | false
+  no_digits        | "App"                            | "void"       | "access$"        | ""              | false
+  not_just_digits  | "App"                            | "void"       | "access$1x"      | ""              | false
+  not_at_the_start | "App"                            | "void"       | "myaccess$10"    | ""              | false
 }
 
 data Line { method: Method, is_marked: Bool, spells_out_class: Bool }
@@ -61,7 +67,7 @@ fn name_of(line: Line) -> Text { "{line.method.class}.{line.method.simple_name}"
 
 fn is_written(method: Method, class: Class, entries: [Entry]) -> Bool {
   lines = entries.filter(entry => entry.class == class).flat_map(entry => entry.lines())
-  not method.is_accessor and not lines.any(line => line.method == method and line.is_marked)
+  not method.is_made_up and not lines.any(line => line.method == method and line.is_marked)
 }
 
 // What a frame adds to a key, if it can be in any of these entries.
@@ -93,7 +99,9 @@ fn expected_key(entries: [Entry], stack: [Frame]) -> Text {
         possible = entries.filter(entry => path_of(entry) == path_of(entries[i]))
         mapped.append(calls_of(possible, entries))
       }
-      :unmapped(method) => if not method.is_accessor { unmapped.push("View.{method.simple_name}") }
+      :unmapped(method) => if not method.is_made_up {
+        unmapped.push("android.{method.class}.{method.simple_name}")
+      }
     }
   }
 
@@ -108,7 +116,7 @@ fn restored(entries: [Entry], stack: [Frame], has_marks: Bool) -> Report {
   frames = stack.map(frame => match frame {
     :placed(i) => "at {path_of(entries[i])}(:{i})\n"
     :without_line(i) => "at {path_of(entries[i])}()\n"
-    :unmapped(method) => "at View.{method.simple_name}(:1)\n"
+    :unmapped(method) => "at android.{method.class}.{method.simple_name}(:1)\n"
   })
 
   stream = "{begin}Build: 1\njava.lang.Error\n{frames.join("")}"
@@ -122,4 +130,13 @@ test "a key has the top five calls that somebody wrote" (entries: [Entry; 6], st
 test "marks change nothing in the text" (entries: [Entry; 6], stack: List<Frame>) {
   expect restored(entries, stack, has_marks: true).text
     == restored(entries, stack, has_marks: false).text
+}
+
+// Drawn stacks seldom lack a mapped call.
+test "unmapped calls count just if somebody wrote them" (
+  entries: [Entry; 6],
+  methods: List<Method>,
+) {
+  stack = methods.map(method => Frame.unmapped(method))
+  expect restored(entries, stack, has_marks: true).key == expected_key(entries, stack)
 }
