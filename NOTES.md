@@ -1,9 +1,6 @@
 # Notes
 
 ## Open questions about the spec
-1. **Should a lambda of an unmapped class be left out of a key?** In a stack where no mapped call counts,
-   a frame such as `View$$Lambda$1.run` counts, so its number can split a key. Leaving it out would
-   change stored keys, so it stays.
 2. **Should a reading that has only the compiler's methods make a frame ambiguous in a key?** It does, as
    an empty reading. So a frame that may be `post` or `access$000` doesn't group with plain `post`, though
    the accessor's number makes no difference. Stored keys treat lambdas that way, and the rest follow.
@@ -90,7 +87,8 @@ Keys
   `$$InternalSynthetic`, `$$Lambda$`, `$r8$lambda$` or `-$$Nest$`.
 - If readings of a frame have the same names, a call counts unless it's marked in them all. A reading
   that a marked and an unmarked method share is shown once.
-- Frames of unmapped classes count only in a stack where no other call does. Then all but accessors count.
+- Frames of unmapped classes count only in a stack where no other call does. Then all count but those
+  with the compiler's names. Such a name may stand before a `/`, as in `x.Y$$Lambda$1/0x80.run`.
 - An ambiguous frame counts as the set of its readings, so it doesn't group with any one of them.
 - The search for the exception goes no further than the first frame, `Caused by:` or `Suppressed:`. It
   goes past a `... 3 more` only if no class so far ends in `Exception` or `Error`.

@@ -172,7 +172,8 @@ fn top_calls(frames: [read ResolvedLine]) -> List<Text> {
     for done, line in frames {
       invariant calls == unmapped_in(all[..done])
 
-      if line.readings.is_empty() and line.frame is some(frame) and not is_accessor(frame.method) {
+      if calls.size >= calls_in_key { break }
+      if line.readings.is_empty() and line.frame is some(frame) and not is_compilers_frame(frame) {
         calls.push("{frame.class}.{frame.method}")
       }
     }
@@ -218,10 +219,16 @@ fn written_names(reading: Reading) -> List<Text> {
   reading.filter_map(call => if is_added_by_compiler(call) { none } else { copy call.name })
 }
 
-fn is_added_by_compiler(call: Call) -> Bool {
-  call.is_synthesized
-    or synthetic_marks.any(mark => call.name.contains(mark))
-    or call.name.cut_last('.').1 is some(method) and is_accessor(method)
+fn is_added_by_compiler(call: Call) -> Bool { call.is_synthesized or is_compilers_name(call.name) }
+
+// A JVM writes a lambda as "x.Y$$Lambda$1/0x80.run", so its mark may be in the frame's prefix.
+fn is_compilers_frame(frame: Frame) -> Bool {
+  is_compilers_name("{frame.module_prefix}{frame.class}.{frame.method}")
+}
+
+fn is_compilers_name(name: Str) -> Bool {
+  synthetic_marks.any(mark => name.contains(mark))
+    or name.cut_last('.').1 is some(method) and is_accessor(method)
 }
 
 // javac numbers the methods by which a nested class reaches private members, as in "access$000".

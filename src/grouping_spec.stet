@@ -60,7 +60,7 @@ spec fn calls_on(line: ResolvedLine) -> Calls {
 }
 
 spec fn unmapped_call(line: ResolvedLine) -> List<Name> {
-  if line.readings.is_empty() and line.frame is some(frame) and not is_accessor(frame.method) {
+  if line.readings.is_empty() and line.frame is some(frame) and not is_compilers_frame(frame) {
     [frame.class.bytes + "." + frame.method]
   } else {
     []

@@ -88,11 +88,10 @@ test "a line that a marked overload shares doesn't change a key" {
   expect crash("\tat a.a.a({each("", ":1", ":2")})\n", contents).key == key_of_post
 }
 
-// These two are open questions in NOTES.md.
 test "stored keys hold for a lambda that's one of several readings, or in an unmapped class" {
   contents = "App -> a:\nvoid post() -> a\nvoid $r8$lambda$x() -> a"
   expect crash("at a.a()\n", contents).key == "093638345392b78b8ee2bea49d651cce"
-  expect crash("at View$$Lambda$1.run()\n", contents).key == "572ba194b71f4cc2ff20709cb00e5427"
+  expect crash("at View$$Lambda$1.run()\n", contents).key == "24742a2edaa8d8d14e75515fcaecd132"
 }
 
 test "a lambda's number doesn't split a key in a stack of unmapped classes" {
