@@ -1,19 +1,7 @@
 # Notes
 
 ## Open questions about the spec
-2. **Should a reading that has only the compiler's methods make a frame ambiguous in a key?** It does, as
-   an empty reading. So a frame that may be `post` or `access$000` doesn't group with plain `post`, though
-   the accessor's number makes no difference. Stored keys treat lambdas that way, and the rest follow.
-5. **Should a class of the app count if its mapping leaves it out?** It's taken for the platform's, so a
-   class that keeps its name, and that only some builds list, gives two keys.
-7. **Are `1:1:void post():7:7 -> a` and then `1:1:void undo():13:13 -> a` one inlined call, or two
-   alternatives?** They're shown as `post` called by `undo`. If your compiler writes each caller's line as
-   `:13`, and never `:13:13`, they should be alternatives. A real mapping would settle it.
-8. **Should a mapping that was cut off be refused?** It's only noticed if the last line is bad. Otherwise a lost
-   method's frames get another method's name. The backend could check each download, or this could check R8's hash.
-
-Question 5 is a breach of rule 6. But mending any of 1 to 7 would change whole reports' keys,
-which rule 9 leaves to the owner.
+None.
 
 ## Rules that must always hold
 1. No part of a report is ever decoded with any mapping but its own build's.
@@ -24,8 +12,8 @@ which rule 9 leaves to the owner.
 4. A pause loses nothing, repeats nothing and lets nothing overtake the waiting report.
 5. What comes out doesn't depend on how the stream was cut into chunks.
 6. A crash that reads the same gets the same key, whatever its build, short names and line numbers.
-   The one exception is a method that only some builds mark as synthesized. See question 5, and the
-   limits that README.md gives for finding the exception.
+   But a class that only some builds' mappings list may give two keys, and so may a method that only
+   some builds mark as synthesized. README.md gives the limits of finding an exception and a crash's end.
 7. No report and no mapping, however damaged, crashes the backend.
 8. A whole report comes out with the same text, status, exception and key, whatever came before it in
    the stream and wherever that was cut off.
@@ -60,7 +48,7 @@ Mappings
 - A mapping is only taken for the build that the stream is waiting for.
 - A skip covers one report, and the next report of that build asks again.
 - An entry that repeats the short name and range of the one above, and gives one source line, is its
-  inlined caller. Any other is an alternative to it.
+  inlined caller. That line may be written `:13` or `:13:13`. Any other entry is an alternative to it.
 - Of R8's comments, only `sourceFile`, `outline`, `outlineCallsite` and `synthesized` are used. So
   `rewriteFrame` removes no frame, and the compiler's own methods stay in the text.
 - A comment that isn't JSON is skipped. One of a known kind whose fields are wrong is a bad line.
@@ -90,6 +78,7 @@ Keys
 - Frames of unmapped classes count only in a stack where no other call does. Then all count but those
   with the compiler's names. Such a name may stand before a `/`, as in `x.Y$$Lambda$1/0x80.run`.
 - An ambiguous frame counts as the set of its readings, so it doesn't group with any one of them.
+  A reading that has only the compiler's methods is in that set, as an empty one.
 - The search for the exception goes no further than the first frame, `Caused by:` or `Suppressed:`. It
   goes past a `... 3 more` only if no class so far ends in `Exception` or `Error`.
 - Any recognized frame lets a heading below it end the crash, even a suppressed exception's.

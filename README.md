@@ -64,7 +64,8 @@ exception. The stream goes on. The cost depends only on the report and its mappi
 | position in a call of an outline | 4 for each entry with the frame's short names, and the calls there, as above |
 
 That allows a million frames of about two calls each, or 1,400 frames with 2,000 readings each.
-A report of up to 1 MB comes out within a few seconds and 1 GiB.
+A report of up to 1 MB comes out within a few seconds and 1 GiB. The slowest that was found took 9 s,
+with a mapping that gave 300,000 methods one short name.
 
 As a last resort, a report may take 1 GiB to restore, or what you pass to `LimitReportMemory`, and Go
 then copies its text. Beyond that, `ErrOutOfMemory` closes the Restorer and loses the input that it
@@ -90,7 +91,10 @@ If several readings of a frame remain possible, each line says which one it belo
     [1 of 2] at com.bank.PayScreen.confirm(PayScreen.java)
     [2 of 2] at com.bank.PayScreen.cancel(PayScreen.java)
 
-**A mapping** is the mapping.txt of R8 or ProGuard. Neighboring frames narrow a frame in two ways:
+**A mapping** is the mapping.txt of R8 or ProGuard. **The backend has to check that it arrived whole.**
+One that was cut off is only refused if its last line is bad, and may otherwise give wrong names.
+
+Neighboring frames narrow a frame in two ways:
 
 - The frame of an R8 *outline*, which is code that several methods had in common, tells which part
   of its caller was running.
@@ -129,6 +133,7 @@ wrappers, accessors such as `access$000`, and methods that the mapping marks:
     # {"id":"com.android.tools.r8.synthesized"}
 
 Only a build's own marks can be known, so a method that's marked in one build alone may give two keys.
+So may a class that only some builds' mappings list, since the others take it for the platform's.
 
 A line that begins with `at ` after any indent, but isn't a recognized frame, is passed over for the key
 and the exception. The frames on either side of it aren't neighbors.
@@ -159,10 +164,11 @@ These are proved for all input. Each says where its proof stops.
   line, and that impossible readings are dropped. Where neighbors contradict the lists of calls, it's
   proved that each keeps a reading, and only tested that it keeps them all.
 - **Keys.** A key and an exception are made from readable names alone, as src/grouping_spec.stet says.
-  Two reports share them if, line for line, they give the same counted calls and the same classes,
-  each with a dot in both or in neither, whatever their mappings. A frame's source lines and the order of its readings don't count. Lines below a
-  crash's end add nothing, though it's only tested that they can't narrow a frame above it. Reading an
-  exception's class, a heading, a `Suppressed:` or a `... 3 more` from a line, telling which methods are the compiler's, and the
+  Two reports share them, whatever their mappings, if their lines are of the same kinds, give the same
+  counted calls, and name the same classes, each with a dot in both or in neither. A frame's source lines
+  and the order of its readings don't count. Lines below a crash's end add nothing, though it's only
+  tested that they can't narrow a frame above it. Reading an exception's class, a heading, a `Suppressed:`,
+  an unrecognized frame or a `... 3 more` from a line, telling which methods are the compiler's, and the
   exact JSON that's hashed are only tested. So is that inlining makes no difference to a key if each
   frame has one reading. A frame with no line may get more readings from inlining, and so another key.
 - **Damage.** No report or mapping makes the library panic or loop forever. The proof says nothing of
@@ -175,8 +181,6 @@ it. The number that you pass to `New` is checked at run time.
 Streams, mappings, narrowing and keys are also compared with plain models, and one of those prints a drawn
 crash in two drawn builds. tests/stored_keys.tests has keys that mustn't change. The mappings in the tests
 were written for them, and none came from R8 itself.
-
-NOTES.md begins with the known cases in which one crash gets several keys, or several share one.
 
 The library trusts that the table which you supply for a build is that build's, and that its lists
 of calls are complete.

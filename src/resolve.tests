@@ -101,8 +101,12 @@ test "all that remain possible are kept" {
 }
 
 test "frames with something between them aren't neighbors" {
-  between =
-    each("... 3 more", "at java.lang.reflect.Method.invoke(Native Method)", "at x.Y.z(:gms (1):1)")
+  between = each(
+    "... 3 more",
+    "Thread 2:",
+    "at java.lang.reflect.Method.invoke(Native Method)",
+    "at x.Y.z(:gms (1):1)",
+  )
   expect methods_of(["at a.y()", between, "at a.x(:1)"]) == ["post|undo|check", "", "pay"]
 }
 
