@@ -65,8 +65,6 @@ fn narrow_run(edit lines: [Candidates], start: Int, end: Int) {
         if truth[i] is some(entry) { kept[i - start].has(entry) }
       }
     }
-  } by {
-    prove if is_possible(truth, before) { is_possible(truth[start..end], before[start..end]) }
   }
 
   for i in start..end { lines[i] = kept[i - start] }

@@ -2,10 +2,6 @@
 
 part of render
 
-proof fn contains_middle(before: [u8], middle: [u8], after: [u8]) {
-  claim (before + middle + after).contains(middle)
-}
-
 proof fn earlier_lines_stay(
   frame: Frame,
   readings: [Reading],
@@ -25,12 +21,5 @@ proof fn names_call(frame: Frame, readings: [Reading], index: Int, at: Int, mapp
   require 0 <= index < readings.size, 0 <= at < readings[index].size
   claim names(rendering(frame, readings, mapping), frame, readings[index][at].name)
 
-  call = readings[index][at]
-  wanted = "at ".bytes + frame.module_prefix + call.name + "("
   earlier_lines_stay(frame, readings, index + 1, readings.size, mapping)
-  contains_middle(
-    frame.indent.bytes + label_of(index, readings.size),
-    wanted,
-    location_of(call, frame, mapping) + ")",
-  )
 }

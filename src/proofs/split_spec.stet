@@ -29,7 +29,6 @@ pub proof fn pushed_up_to_line_break(split: Split, bytes: [u8], at: Int) {
     == Split { ..split, line: split.line + bytes[..at + 1] }.line_closed().pushed(bytes[at + 1..])
 
   pushed_within_line(split, bytes[..at])
-  chunks_make_no_difference(split, bytes[..at + 1], bytes[at + 1..])
 }
 
 proof fn finishes_behind(split: Split, waiting: [Part], rest: [u8]) {
