@@ -1,7 +1,12 @@
 # Notes
 
 ## Open questions about the spec
-None.
+The ticket on captures and hangs left these open. Each is built as its line says.
+- Is `Bank    : ` the same tag as `Bank: `? Yes, since logcat pads a short tag with spaces.
+- May a tag be empty? No. Such a line has no prefix, so it stays unchanged.
+- May several spaces stand between the date and the time? Yes, as between the other fields.
+- Do other apps' lines count toward the limit on cost? Yes, as unchanged text that names no class, since
+  they take memory too. So about 1.5 million lines of 100 bytes are too large, whoever wrote them.
 
 ## Rules that must always hold
 1. No part of a report is ever decoded with any mapping but its own build's.
@@ -20,6 +25,13 @@ None.
 9. Keys are stored, so a whole report's key changes only where the owner asks for that.
 10. A report that's too large comes out whole and unchanged, and changes nothing about any other report.
 11. Apart from `Build:`, nothing below a crash's end changes a restored report's key or exception.
+12. In a restored capture or hang, lines that aren't the app's come out unchanged and in their places.
+    Apart from markers, `Format:`, `Build:` and the lines that end dumps, they have no effect on other
+    lines, the key or the exception.
+13. A capture's crash has the same names, key and exception as when it's uploaded plain, however other
+    writers' lines fall among its own.
+14. A hang has no exception, and never shares a key with a report that isn't in the hang format.
+15. No rule of captures or hangs applies to a report in neither format.
 
 ## Other rules
 Formats
@@ -39,8 +51,16 @@ Reports
 - A report's cost is counted before narrowing and before equal readings are merged, so one whose text
   would be short can still be too large. Its mapping is asked for first, and counts as used.
 - A frame outside any report passes through unchanged.
-- A frame has to be alone on its line. One with a log's prefix, or text after it, isn't recognized.
-  Nor is a line with a second `(`, such as a frame that broke off where another one begins.
+- A frame has to be alone on its line, apart from the app's prefix in a capture. One with other text
+  before or after it isn't recognized. Nor is a line with a second `(`, such as a frame that broke off
+  where another one begins.
+
+Captures and hangs
+- A thread's number is compared as written, like the process's. A date and a time needn't be real ones.
+- A tag may have any bytes but `: `, even spaces or bytes that aren't UTF-8.
+- `Build:` behind a prefix names no build. A marker behind one is still a marker, whoever logged it.
+- A dump's first line is the app's, so frames of two dumps are never neighbors.
+- A lock line's indent is at least one space or tab. A blank line has nothing but white space.
 
 Mappings
 - A mapping is refused if it has a bad line, a class's short name twice, or no classes. The pause goes on.
@@ -62,13 +82,15 @@ Frames
 - A source line that the mapping can't give is left out.
 - A method that its class's mapping lacks keeps its name and line. A frame of an unmapped class stays as it is.
 - The file is the mapping's, or else the frame's if that's named after the class, or else `Class.java`.
-- Frames are neighbors only on consecutive lines, and only if the mapping has both methods.
+- Frames are neighbors only on consecutive lines, and only if the mapping has both methods. In a capture,
+  only their writer's lines count for that, and in a hang, lock lines don't.
 - If a run of neighbors contradicts the lists of calls, none of that run is narrowed by them.
 - Any code can call an outline or a class's initializer, whatever its list says.
 
 Keys
 - Only a restored report has a key, which is 32 hex digits.
-- A key covers the first stack and each unindented `Caused by:`, by exception class and top five calls.
+- A crash's key covers the first stack and each unindented `Caused by:`, by exception class and top five calls.
+- A hang whose main thread has no call that counts still has a key, which all such hangs share.
 - Messages, lines, suppressed exceptions, later threads and the compiler's own methods don't count.
 - The compiler's own methods use up none of the five calls. They are the marked ones, accessors
   (`access$` and then only digits), and any whose class or name has `$$ExternalSynthetic`,
