@@ -5,6 +5,7 @@
 
 import ./frame { Frame }
 import ./grouping { class_named_on }
+import ./layout { Line, layout_of }
 import ./mapping { Entry, Mapping }
 import ./render { source_file }
 import ./resolve { calls_outline, candidates, entries_of }
@@ -35,10 +36,20 @@ fn Budget.spend(edit self, cost: Size) fails OverBudget {
 }
 
 fn Budget.spend_on_report(edit self, report: [u8], mapping: Mapping) {
+  // The lines are paid for first, since their layout takes memory.
+  lines = report.split_inclusive('\n')
+  @spend(line_cost * lines.size)
+
+  layout = layout_of(lines)
+  @spend_on_passage(layout.crash, mapping)
+  for passage in layout.others { @spend_on_passage(passage, mapping) }
+}
+
+fn Budget.spend_on_passage(edit self, passage: [Line], mapping: Mapping) {
   // A run of neighbors is only narrowed if one of its frames picks several entries.
   var unpaid = List<read Entry>(), is_narrowed = false
-  for line in report.split_inclusive('\n') {
-    picked = @spend_on_line(line, mapping)
+  for line in passage {
+    picked = @spend_on_line(line.text, mapping)
     if picked.is_empty() {
       unpaid.clear()
       is_narrowed = false
@@ -55,7 +66,6 @@ fn Budget.spend_on_report(edit self, report: [u8], mapping: Mapping) {
 fn Budget.spend_on_line(edit self, line: [u8], mapping: Mapping) -> List<read Entry> {
   from mapping
 
-  @spend(line_cost)
   frame = Frame.parse(line) else {
     @spend_on_text(line.size)
     if class_named_on(line, mapping) is some(name) { @spend(name.size) }

@@ -2,6 +2,7 @@
 
 import ./frame { Frame }
 import ./grouping { ResolvedLine, Summary, summarize }
+import ./layout { Layout, Line, layout_of }
 import ./mapping { Entry, LineNumber, Mapping }
 import ./render { names, names_every_call, render, rendering }
 import ./resolve { Reading, are_from_mapping, may_be_in, resolve, shows_all_possible }
@@ -54,47 +55,78 @@ pub data Restored { text: List<u8>, summary: Summary }
 pub fn restore(report: [u8], mapping: Mapping) -> Restored {
   proved require build_of(report) is :named(build) and build == mapping.build
 
+  spec all = report.split_inclusive('\n')
+
   // The text has one part for each line, in order, and only a frame's part differs from its line.
-  claim any parts: List<List<u8>> {
-    result.text == parts.flat_map(part => part)
-      and keeps_other_text(report.split_inclusive('\n'), parts)
-      and restores_frames(report.split_inclusive('\n'), parts, mapping)
+  claim any parts: List<Part> {
+    result.text == joined(all, parts)
+      and keeps_other_text(layout_of(all), parts)
+      and every passage in layout_of(all).passages() { restores_frames(passage, parts, mapping) }
   }
 
-  claim result.summary == summarize(resolve_lines(report.split_inclusive('\n'), mapping), mapping)
+  claim result.summary == summarize(resolve_lines(layout_of(all).crash, mapping), mapping)
 
-  lines = resolve_lines(report.split_inclusive('\n'), mapping)
+  lines = report.split_inclusive('\n')
+  layout = layout_of(lines)
+  crash = resolve_lines(layout.crash, mapping)
 
   // This comes first, so that its copies of the names are freed before the text is built.
-  summary = summarize(lines, mapping)
-  parts = lines.map(line => restore_line(line, mapping))
-  spec frames = frames_on(report.split_inclusive('\n'))
-  prove every at in 0..parts.size { names_all_possible(parts[at], at, frames, mapping) } by {
-    if frames[at] is some(frame) { names_every_call(frame, lines[at].readings, mapping) }
+  summary = summarize(crash, mapping)
+
+  var parts = List<Part>.filled(lines.size, none)
+  write_frames(edit parts, layout.crash, crash, mapping)
+  for passage in layout.others {
+    write_frames(edit parts, passage, resolve_lines(passage, mapping), mapping)
   }
 
-  prove restores_frames(report.split_inclusive('\n'), parts, mapping)
-  Restored { text: parts.flat_map(part => part), summary }
+  Restored { text: join(lines, parts), summary }
 }
 
-spec fn keeps_other_text(lines: [[u8]], parts: [List<u8>]) -> Bool {
-  parts.size == lines.size
-    and every i, line in lines { Frame.parse(line) is not none or parts[i] == line }
+// What a line becomes, or none if it stays as it is.
+type Part = List<u8>?
+
+fn join(lines: [[u8]], parts: [Part]) -> List<u8> {
+  require parts.size == lines.size
+  claim result == joined(lines, parts)
+
+  var text = List<u8>()
+  for at, line in lines {
+    if parts[at] is some(part) { text.extend(part) } else { text.extend(line) }
+  }
+
+  text
+}
+
+spec fn joined(lines: [[u8]], parts: [Part]) -> [u8] {
+  range_list(0, lines.size).flat_map(at => {
+    if parts.get(at) is some(some(part)) { part } else { lines[at] }
+  })
+}
+
+spec fn keeps_other_text(layout: Layout, parts: [Part]) -> Bool {
+  every at, part in parts {
+    part is none or any passage in layout.passages() {
+      any line in passage { line.at == at and Frame.parse(line.text) is not none }
+    }
+  }
 }
 
 // A frame of a mapped class gives way to its readings, and any other stays as it is.
-spec fn restores_frames(lines: [[u8]], parts: [List<u8>], mapping: Mapping) -> Bool {
-  frames = frames_on(lines)
-  parts.size == lines.size and every at, part in parts {
-    if frames[at] is some(frame) and mapping.classes.has(frame.class) {
-      names_all_possible(part, at, frames, mapping) and any readings: List<Reading> {
-        part == rendering(frame, readings, mapping)
-          and shows_all_possible(readings, at, frames, mapping)
-          and are_from_mapping(readings, frame, mapping)
+spec fn restores_frames(passage: [Line], parts: [Part], mapping: Mapping) -> Bool {
+  frames = frames_on(passage)
+  every at, line in passage {
+    line.at < parts.size
+      and if frames[at] is some(frame) and mapping.classes.has(frame.class) {
+        parts[line.at] is some(part)
+          and names_all_possible(part, at, frames, mapping)
+          and any readings: List<Reading> {
+            part == rendering(frame, readings, mapping)
+              and shows_all_possible(readings, at, frames, mapping)
+              and are_from_mapping(readings, frame, mapping)
+          }
+      } else {
+        parts[line.at] is none
       }
-    } else {
-      part == lines[at]
-    }
   }
 }
 
@@ -111,37 +143,34 @@ spec fn names_all_possible(text: [u8], at: Int, frames: [Frame?], mapping: Mappi
   }
 }
 
-spec fn frames_on(lines: [[u8]]) -> [Frame?] { lines.map(line => Frame.parse(line)) }
+spec fn frames_on(lines: [Line]) -> [Frame?] { lines.map(line => Frame.parse(line.text)) }
 
-fn resolve_lines(lines: [[u8]], mapping: Mapping) -> List<ResolvedLine> {
-  claim result.size == lines.size
-  claim every i, line in lines {
-    result[i].bytes == line
-      and result[i].frame == Frame.parse(line)
-      and shows_all_possible(result[i].readings, i, frames_on(lines), mapping)
-      and are_from_mapping(result[i].readings, result[i].frame, mapping)
-  }
+fn resolve_lines(lines: [Line], mapping: Mapping) -> List<ResolvedLine> {
+  claim resolves(result, lines, mapping)
 
-  frames = lines.map(line => Frame.parse(line))
+  frames = lines.map(line => Frame.parse(line.text))
   var resolved = List<ResolvedLine>()
   resolved.reserve(lines.size)
   for i, readings in take resolve(frames, mapping) {
-    resolved.push(ResolvedLine { bytes: lines[i], frame: frames[i], readings })
+    resolved.push(ResolvedLine { bytes: lines[i].text, frame: frames[i], readings })
   }
 
   resolved
 }
 
-fn restore_line(line: ResolvedLine, mapping: Mapping) -> List<u8> {
-  claim if line.frame is some(frame) and not line.readings.is_empty() {
-    result == rendering(frame, line.readings, mapping)
-  } else {
-    result == line.bytes
+spec fn resolves(resolved: [ResolvedLine], lines: [Line], mapping: Mapping) -> Bool {
+  resolved.size == lines.size and every i, line in lines {
+    resolved[i].bytes == line.text
+      and resolved[i].frame == Frame.parse(line.text)
+      and shows_all_possible(resolved[i].readings, i, frames_on(lines), mapping)
+      and are_from_mapping(resolved[i].readings, resolved[i].frame, mapping)
   }
+}
 
-  if line.frame is some(frame) and not line.readings.is_empty() {
-    render(frame, line.readings, mapping).into_bytes()
-  } else {
-    line.bytes
+fn write_frames(edit parts: [Part], passage: [Line], resolved: [ResolvedLine], mapping: Mapping) {
+  for i, line in resolved {
+    if line.frame is some(frame) and not line.readings.is_empty() {
+      parts[passage[i].at] = render(frame, line.readings, mapping).into_bytes()
+    }
   }
 }
