@@ -32,7 +32,7 @@ pub data Report {
   // This equals the original unless the status is `restored`.
   text: List<u8>,
   // Similar crashes share a key. Only a restored report has one, since short names mean something
-  // else in each build.
+  // else in each build. A capture with no crash has none.
   key: Text? = none,
   // The readable name of the exception, whose line in the text keeps the short one.
   exception: Text? = none,
@@ -121,8 +121,8 @@ export fn Restorer.next(edit self) -> Event {
         build_of(report.original) == :named(mapping.build)
           and not costs_more_than(max_cost, report.original, mapping)
           and report.text == restore(report.original, mapping).text
-          and report.key == restore(report.original, mapping).summary.key
-          and report.exception == restore(report.original, mapping).summary.exception
+          and report.key == restore(report.original, mapping).summary?.key
+          and report.exception == restore(report.original, mapping).summary?.exception
       }
     } else {
       report.text == report.original and report.key is none and report.exception is none
@@ -237,8 +237,8 @@ fn restored_unless_too_large(take original: List<u8>, mapping: Mapping) -> Repor
     build,
     original,
     text,
-    key: summary.key,
-    exception: summary.exception,
+    key: summary?.key,
+    exception: summary?.exception,
   }
 }
 

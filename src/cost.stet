@@ -43,13 +43,23 @@ fn Budget.spend_on_report(edit self, report: [u8], mapping: Mapping) {
   layout = layout_of(lines)
   @spend_on_passage(layout.crash, mapping)
   for passage in layout.others { @spend_on_passage(passage, mapping) }
+
+  var is_read = List.filled(lines.size, false)
+  for line in layout.crash { is_read[line.at] = true }
+  for passage in layout.others {
+    for line in passage { is_read[line.at] = true }
+  }
+
+  for at, line in lines {
+    if not is_read[at] { @spend_on_text(line.size) }
+  }
 }
 
 fn Budget.spend_on_passage(edit self, passage: [Line], mapping: Mapping) {
   // A run of neighbors is only narrowed if one of its frames picks several entries.
   var unpaid = List<read Entry>(), is_narrowed = false
   for line in passage {
-    picked = @spend_on_line(line.text, mapping)
+    picked = @spend_on_line(line, mapping)
     if picked.is_empty() {
       unpaid.clear()
       is_narrowed = false
@@ -63,17 +73,17 @@ fn Budget.spend_on_passage(edit self, passage: [Line], mapping: Mapping) {
 }
 
 // Returns the entries that the line picks.
-fn Budget.spend_on_line(edit self, line: [u8], mapping: Mapping) -> List<read Entry> {
+fn Budget.spend_on_line(edit self, line: Line, mapping: Mapping) -> List<read Entry> {
   from mapping
 
-  frame = Frame.parse(line) else {
-    @spend_on_text(line.size)
-    if class_named_on(line, mapping) is some(name) { @spend(name.size) }
+  frame = Frame.parse(line.text) else {
+    @spend_on_text(line.size())
+    if class_named_on(line.text, mapping) is some(name) { @spend(name.size) }
     return []
   }
 
   class = mapping.classes.get(frame.class) else {
-    @spend_on_text(line.size)
+    @spend_on_text(line.size())
     return []
   }
 
@@ -99,13 +109,13 @@ fn Budget.spend_on_line(edit self, line: [u8], mapping: Mapping) -> List<read En
   picked
 }
 
-fn Budget.spend_on_calls(edit self, entry: Entry, frame: Frame, line: [u8], mapping: Mapping) {
+fn Budget.spend_on_calls(edit self, entry: Entry, frame: Frame, line: Line, mapping: Mapping) {
   for origin in entry.origins { @spend_on_call(origin.name, frame, line, mapping) }
 }
 
-// Each call repeats parts of its frame's line, such as the indent.
-fn Budget.spend_on_call(edit self, name: Str, frame: Frame, line: [u8], mapping: Mapping) {
-  @spend_on_text(name.size + source_file(name, frame, mapping).size + line.size)
+// Each call repeats parts of its frame's line, such as the prefix and the indent.
+fn Budget.spend_on_call(edit self, name: Str, frame: Frame, line: Line, mapping: Mapping) {
+  @spend_on_text(name.size + source_file(name, frame, mapping).size + line.size())
 }
 
 fn Budget.spend_on_text(edit self, size: Size) { @spend(max(size, min_text_cost)) }

@@ -48,3 +48,34 @@ test "a search of up to 5,000 entries is free" {
   expect_cost("at a.a(:1)", 70 + 48, contents)
   expect_cost("at a.a(:1)", 70 + 48 + 4 * 5001, contents + "void undo() -> a\n")
 }
+
+const capture = "=== crash report ===\nFormat: logcat 1\n"
+const header_cost = 2 * (70 + 48)
+
+// This has 100 bytes.
+fn prefix(process: Int, thread: Int) -> Text {
+  "01-07 10:00:00.123 {process} {thread} E {"T".repeat(73)}: "
+}
+
+test "a prefix costs its size each time that it's printed" {
+  expect_cost(
+    "{capture}{prefix(1, 1)}at a.a(:1)\n",
+    header_cost + 70 + (9 + 8 + 111) + (8 + 8 + 111),
+  )
+  expect_cost("{capture}{prefix(1, 1)}b: 7\n", header_cost + 70 + 105 + 38)
+}
+
+test "a line that isn't the app's costs only its size" {
+  line = each("at a.a(:1)\n", "b: 7654321\n")
+  expect_cost("{capture}{prefix(2, 1)}{line}", header_cost + 70 + 111)
+  expect_cost("{capture}{line}", header_cost + 70 + 48)
+}
+
+test "a run of neighbors is paid for writer by writer" {
+  placed = 70 + (9 + 8 + 111) + (8 + 8 + 111)
+  narrowed_post = (16 + 8) + (16 + 8) + (16 + 5)
+  ambiguous = 70 + (9 + 8 + 8 + 7) + 4 * (8 + 109) + narrowed_post + (16 + 8) + (16 + 7)
+  lines =
+    "{prefix(1, 1)}at a.a(:1)\n{prefix(1, 2)}at a.a(:1)\n".repeat(2) + "{prefix(1, 1)}at a.a()\n"
+  expect_cost(capture + lines, header_cost + 4 * placed + ambiguous + 2 * narrowed_post)
+}

@@ -24,7 +24,7 @@ const tables = [
 // Takes a report's lines, with ";" between them.
 fn summary_of(lines: Str, build: Size = 0) -> Summary {
   report = "Build: {build}\n" + lines.replace(";", "\n")
-  restore(report, Mapping.parse("{build}", tables[build])).summary
+  restore(report, Mapping.parse("{build}", tables[build])).summary else panic("there's no key")
 }
 
 fn key_of(lines: Str, build: Size = 0) -> Text { summary_of(lines, build).key }

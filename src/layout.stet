@@ -1,19 +1,31 @@
 // Sorts a report's lines into the passages that are restored.
 
-// A line of the app's, and its position in the report.
-pub data Line { at: Size, text: [u8] }
+import ./capture { layout_of_capture }
+import ./format { format_of }
+
+// A line of the app's, and its position in the report. Only a capture's lines have a prefix.
+pub data Line { at: Size, prefix: [u8] = [], text: [u8] }
+
+pub fn Line.size(self) -> Size { @prefix.size + @text.size }
 
 // Lines that are read by themselves. Frames are only neighbors if they're consecutive in a passage.
 pub type Passage = List<Line>
 
-// The key and the exception come from the crash's passage alone.
+// The key and the exception come from the crash's passage alone, which is empty if there's no
+// crash. A line that's in no passage isn't read at all.
 pub data Layout { crash: Passage, others: List<Passage> = [] }
 
 pub fn layout_of(lines: [[u8]]) -> Layout {
-  claim result.others.is_empty() and result.crash.size == lines.size
-  claim every at, text in lines { result.crash[at] == Line { at, text } }
+  claim if format_of(lines) is :plain {
+    result.others.is_empty()
+      and result.crash.size == lines.size
+      and every at, text in lines { result.crash[at] == Line { at, text } }
+  }
 
-  Layout { crash: List.filled_by(lines.size, at => Line { at, text: lines[at] }) }
+  match format_of(lines) {
+    :plain => Layout { crash: List.filled_by(lines.size, at => Line { at, text: lines[at] }) }
+    :logcat(process) => layout_of_capture(lines, process)
+  }
 }
 
 pub spec fn Layout.passages(self) -> [Passage] { [@crash] + @others }

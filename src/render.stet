@@ -6,39 +6,54 @@ import ./frame { Frame }
 import ./mapping { Mapping }
 import ./resolve { Call, Reading }
 
-// Gives each call a line. If there are several readings, each line says which one it belongs to.
-pub fn render(frame: Frame, readings: [Reading], mapping: Mapping) -> Text {
-  claim result == rendering(frame, readings, mapping)
+// Gives each call a line that begins with the prefix. If there are several readings, each line says
+// which one it belongs to.
+pub fn render(prefix: [u8], frame: Frame, readings: [Reading], mapping: Mapping) -> List<u8> {
+  claim result == rendering(prefix, frame, readings, mapping)
 
   line_break = if frame.ending.ends_with("\r\n") { "\r\n" } else { "\n" }
-  var text = ""
+  spec separator = line_break.bytes + prefix
+  var text = copy prefix
   for index, reading in readings {
     spec earlier = lines_of(frame, readings, index, mapping)
 
-    invariant text == earlier.join(line_break) and text.is_empty() == earlier.is_empty()
+    invariant text == prefix + earlier.join(separator)
+    invariant (text.size == prefix.size) == earlier.is_empty()
 
     for done, call in reading {
       spec written =
         earlier + reading[..done].map(each => line_of(each, index, readings.size, frame, mapping))
 
-      invariant text == written.join(line_break) and text.is_empty() == written.is_empty()
+      invariant text == prefix + written.join(separator)
+      invariant (text.size == prefix.size) == written.is_empty()
 
-      if not text.is_empty() { text.add(line_break) }
+      if text.size > prefix.size {
+        text.extend(line_break)
+        text.extend(prefix)
+      }
+
       add_line(edit text, call, index, readings.size, frame, mapping)
     }
   }
 
-  text + frame.ending
+  text + frame.ending.bytes
 }
 
-fn add_line(edit text: Text, call: Call, index: Size, count: Size, frame: Frame, mapping: Mapping) {
+fn add_line(
+  edit text: List<u8>,
+  call: Call,
+  index: Size,
+  count: Size,
+  frame: Frame,
+  mapping: Mapping,
+) {
   claim text == old text + line_of(call, index, count, frame, mapping)
 
-  text.add(frame.indent)
-  if count > 1 { text.add("[{index + 1} of {count}] ") }
-  text.add("at {frame.module_prefix}{call.name}({source_file(call.name, frame, mapping)}")
-  if call.line is some(line) { text.add(":{line}") }
-  text.add(")")
+  text.extend(frame.indent)
+  if count > 1 { text.extend("[{index + 1} of {count}] ") }
+  text.extend("at {frame.module_prefix}{call.name}({source_file(call.name, frame, mapping)}")
+  if call.line is some(line) { text.extend(":{line}") }
+  text.extend(")")
 }
 
 pub fn source_file(method: Str, frame: Frame, mapping: Mapping) -> Text {

@@ -2,8 +2,9 @@
 
 part of render
 
-pub spec fn rendering(frame: Frame, readings: [Reading], mapping: Mapping) -> [u8] {
-  lines_of(frame, readings, readings.size, mapping).join(line_break_of(frame)) + frame.ending
+pub spec fn rendering(prefix: [u8], frame: Frame, readings: [Reading], mapping: Mapping) -> [u8] {
+  lines = lines_of(frame, readings, readings.size, mapping)
+  prefix + lines.join(line_break_of(frame) + prefix) + frame.ending
 }
 
 spec fn line_break_of(frame: Frame) -> [u8] {
@@ -43,16 +44,18 @@ pub spec fn names(text: [u8], frame: Frame, name: [u8]) -> Bool {
   text.contains("at ".bytes + frame.module_prefix + name + "(")
 }
 
-pub proof fn names_every_call(frame: Frame, readings: [Reading], mapping: Mapping) {
+pub proof fn names_every_call(prefix: [u8], frame: Frame, readings: [Reading], mapping: Mapping) {
   claim every reading in readings {
-    every call in reading { names(rendering(frame, readings, mapping), frame, call.name) }
+    every call in reading {
+      names(rendering(prefix, frame, readings, mapping), frame, call.name)
+    }
   }
 
   prove every index in 0..readings.size {
     every at in 0..readings[index].size {
-      names(rendering(frame, readings, mapping), frame, readings[index][at].name)
+      names(rendering(prefix, frame, readings, mapping), frame, readings[index][at].name)
     }
   } by {
-    names_call(frame, readings, index, at, mapping)
+    names_call(prefix, frame, readings, index, at, mapping)
   }
 }

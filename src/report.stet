@@ -50,7 +50,7 @@ fn build_on(line: [u8]) -> [u8]? {
   if line.ends_with("\n") { name.trim() } else { "".bytes }
 }
 
-pub data Restored { text: List<u8>, summary: Summary }
+pub data Restored { text: List<u8>, summary: Summary? }
 
 pub fn restore(report: [u8], mapping: Mapping) -> Restored {
   proved require build_of(report) is :named(build) and build == mapping.build
@@ -64,14 +64,17 @@ pub fn restore(report: [u8], mapping: Mapping) -> Restored {
       and every passage in layout_of(all).passages() { restores_frames(passage, parts, mapping) }
   }
 
-  claim result.summary == summarize(resolve_lines(layout_of(all).crash, mapping), mapping)
+  claim (result.summary is none) == layout_of(all).crash.is_empty()
+  claim if result.summary is some(summary) {
+    summary == summarize(resolve_lines(layout_of(all).crash, mapping), mapping)
+  }
 
   lines = report.split_inclusive('\n')
   layout = layout_of(lines)
   crash = resolve_lines(layout.crash, mapping)
 
   // This comes first, so that its copies of the names are freed before the text is built.
-  summary = summarize(crash, mapping)
+  summary = if crash.is_empty() { none } else { some(summarize(crash, mapping)) }
 
   var parts = List<Part>.filled(lines.size, none)
   write_frames(edit parts, layout.crash, crash, mapping)
@@ -120,7 +123,7 @@ spec fn restores_frames(passage: [Line], parts: [Part], mapping: Mapping) -> Boo
         parts[line.at] is some(part)
           and names_all_possible(part, at, frames, mapping)
           and any readings: List<Reading> {
-            part == rendering(frame, readings, mapping)
+            part == rendering(line.prefix, frame, readings, mapping)
               and shows_all_possible(readings, at, frames, mapping)
               and are_from_mapping(readings, frame, mapping)
           }
@@ -170,7 +173,7 @@ spec fn resolves(resolved: [ResolvedLine], lines: [Line], mapping: Mapping) -> B
 fn write_frames(edit parts: [Part], passage: [Line], resolved: [ResolvedLine], mapping: Mapping) {
   for i, line in resolved {
     if line.frame is some(frame) and not line.readings.is_empty() {
-      parts[passage[i].at] = render(frame, line.readings, mapping).into_bytes()
+      parts[passage[i].at] = render(passage[i].prefix, frame, line.readings, mapping)
     }
   }
 }

@@ -17,9 +17,16 @@ proof fn earlier_lines_stay(
   if few < more { earlier_lines_stay(frame, readings, few, more - 1, mapping) }
 }
 
-proof fn names_call(frame: Frame, readings: [Reading], index: Int, at: Int, mapping: Mapping) {
+proof fn names_call(
+  prefix: [u8],
+  frame: Frame,
+  readings: [Reading],
+  index: Int,
+  at: Int,
+  mapping: Mapping,
+) {
   require 0 <= index < readings.size, 0 <= at < readings[index].size
-  claim names(rendering(frame, readings, mapping), frame, readings[index][at].name)
+  claim names(rendering(prefix, frame, readings, mapping), frame, readings[index][at].name)
 
   earlier_lines_stay(frame, readings, index + 1, readings.size, mapping)
 }
