@@ -32,7 +32,7 @@ pub data Report {
   // This equals the original unless the status is `restored`.
   text: List<u8>,
   // Similar crashes share a key. Only a restored report has one, since short names mean something
-  // else in each build. A capture with no crash has none.
+  // else in each build. A capture with no crash has none, and nor has a hang with no main thread.
   key: Text? = none,
   // The readable name of the exception, whose line in the text keeps the short one.
   exception: Text? = none,

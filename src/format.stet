@@ -2,13 +2,14 @@
 
 import ./prefix { is_number }
 
-// A capture has the app's process number, as it was written.
-pub type Format = plain | logcat([u8])
+// A capture and a hang each have the app's process number, as it was written.
+pub type Format = plain | logcat([u8]) | hang([u8])
 
 // The first line is the begin marker.
 pub fn format_of(lines: [[u8]]) -> Format {
   line = lines.get(1) else return :plain
   if number_after("Format: logcat ", line) is some(process) { return :logcat(process) }
+  if number_after("Format: hang ", line) is some(process) { return :hang(process) }
   :plain
 }
 

@@ -28,6 +28,9 @@ pub data Summary { key: Text, exception: Text? }
 // change to it regroups every stored crash.
 data Thrown is Json { exception: Text?, calls: List<Text> }
 
+// Its JSON is an object and a crash's is a list, so the two never share a key.
+data Hang is Json { main_thread: List<Text> }
+
 type Section { exception: Text? = none, frames: List<read ResolvedLine> = [] }
 
 pub fn summarize(lines: [ResolvedLine], mapping: Mapping) -> Summary {
@@ -42,9 +45,23 @@ pub fn summarize(lines: [ResolvedLine], mapping: Mapping) -> Summary {
     Thrown { exception: section.exception, calls: top_calls(section.frames) }
   })
 
-  digest = sha256.sha256(json.encode(chain))
-  Summary { key: codec.hex(digest[..16]), exception: chain[0].exception }
+  Summary { key: key_from(json.encode(chain)), exception: chain[0].exception }
 }
+
+// The main thread's frames are one stack, whatever stands between them.
+pub fn summarize_hang(main_thread: [ResolvedLine]) -> Summary {
+  claim result.key.size == 32 and result.exception is none
+  claim any hang: Hang {
+    hang.main_thread == top_five(main_thread.map(line => calls_on(line)))
+      and result.key == codec.hex(sha256.sha256(json.encode(hang))[..16])
+  }
+
+  var stack = List<read ResolvedLine>()
+  for line in main_thread { stack.push(line) }
+  Summary { key: key_from(json.encode(Hang { main_thread: top_calls(stack) })), exception: none }
+}
+
+fn key_from(encoded: Str) -> Text { codec.hex(sha256.sha256(encoded)[..16]) }
 
 // Finds the report's first stack and its causes. That leaves out suppressed exceptions and the
 // stacks of other threads, which differ between occurrences of one crash.

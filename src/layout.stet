@@ -2,6 +2,7 @@
 
 import ./capture { layout_of_capture }
 import ./format { format_of }
+import ./hang { layout_of_hang }
 
 // A line of the app's, and its position in the report. Only a capture's lines have a prefix.
 pub data Line { at: Size, prefix: [u8] = [], text: [u8] }
@@ -25,6 +26,7 @@ pub fn layout_of(lines: [[u8]]) -> Layout {
   match format_of(lines) {
     :plain => Layout { crash: List.filled_by(lines.size, at => Line { at, text: lines[at] }) }
     :logcat(process) => layout_of_capture(lines, process)
+    :hang(process) => layout_of_hang(lines, process)
   }
 }
 

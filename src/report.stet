@@ -1,7 +1,8 @@
 // Restores one whole report.
 
+import ./format { Format, format_of }
 import ./frame { Frame }
-import ./grouping { ResolvedLine, Summary, summarize }
+import ./grouping { ResolvedLine, Summary, summarize, summarize_hang }
 import ./layout { Layout, Line, layout_of }
 import ./mapping { Entry, LineNumber, Mapping }
 import ./render { names, names_every_call, render, rendering }
@@ -66,7 +67,12 @@ pub fn restore(report: [u8], mapping: Mapping) -> Restored {
 
   claim (result.summary is none) == layout_of(all).crash.is_empty()
   claim if result.summary is some(summary) {
-    summary == summarize(resolve_lines(layout_of(all).crash, mapping), mapping)
+    summary
+      == if format_of(all) is :hang(_) {
+        summarize_hang(resolve_lines(layout_of(all).crash, mapping))
+      } else {
+        summarize(resolve_lines(layout_of(all).crash, mapping), mapping)
+      }
   }
 
   lines = report.split_inclusive('\n')
@@ -74,7 +80,7 @@ pub fn restore(report: [u8], mapping: Mapping) -> Restored {
   crash = resolve_lines(layout.crash, mapping)
 
   // This comes first, so that its copies of the names are freed before the text is built.
-  summary = if crash.is_empty() { none } else { some(summarize(crash, mapping)) }
+  summary = summary_of(crash, format_of(lines), mapping)
 
   var parts = List<Part>.filled(lines.size, none)
   write_frames(edit parts, layout.crash, crash, mapping)
@@ -83,6 +89,14 @@ pub fn restore(report: [u8], mapping: Mapping) -> Restored {
   }
 
   Restored { text: join(lines, parts), summary }
+}
+
+fn summary_of(crash: [ResolvedLine], format: Format, mapping: Mapping) -> Summary? {
+  if crash.is_empty() { return none }
+  match format {
+    :plain | :logcat(_) => summarize(crash, mapping)
+    :hang(_) => summarize_hang(crash)
+  }
 }
 
 // What a line becomes, or none if it stays as it is.

@@ -50,6 +50,8 @@ pub fn plain(lines: [Text]) -> Report { upload("Build: 1", lines) }
 
 pub fn capture(lines: [Text]) -> Report { upload("Format: logcat 4242\nBuild: 1", lines) }
 
+pub fn hang(lines: [Text]) -> Report { upload("Format: hang 4242\nBuild: 1", lines) }
+
 // The lines that came out between `Build:` and the end marker.
 pub fn body_of(report: Report) -> List<Text> {
   lines = report.text.utf8_lossy().lines().map(line => copy line)

@@ -38,6 +38,17 @@ expect key_of("at java.base@17/x.Z.run()") == "ab7f769dd5b680ec39cab2c277a6f30b"
 // [{"calls":["Bank.zähle\"<\\/>&😀"]}]
 expect key_of("at a.b()") == "ae3ecf0c7f3165fba4a1bbf9dbc368d2"
 
+fn hang_key_of(frames: Str) -> Text? {
+  header = "Format: hang 1\nBuild: 1\n----- pid 1 at noon\n\"main\" tid=1\n"
+  run("{begin}{header}{frames.replace(";", "\n")}\n{end}", _ => contents).report(0).key
+}
+
+// {"main_thread":[]}
+expect hang_key_of("") == "99c6b59f96967b2b8d5093dc37d1d5f9"
+
+// {"main_thread":["Bank.post","Bank.check","Bank.undo"]}
+expect hang_key_of("at a.a(:1);at a.a(:2)") == "ecf0b67562372b109174cba37d4702b3"
+
 test "a class that a mapping leaves out doesn't count, though it reads the same" {
   expect key_of("e;at Bank.post(Bank.java:7);at a.a(:2)") == key_of("e;at a.a(:2)")
 }

@@ -1,0 +1,34 @@
+// Finds the app's lines in the trace of a hang.
+
+import ./frame { without_indent }
+import ./layout { Layout, Line }
+
+// The main thread is the crash, and all other lines of the app's dumps are one passage. That parts
+// no neighbors and makes no new ones, since every stretch of either begins with a line that isn't a
+// frame. Lock lines are left out, so that the frames around them are neighbors.
+pub fn layout_of_hang(lines: [[u8]], process: [u8]) -> Layout {
+  from lines
+
+  dump_start = concat(["----- pid ", process, " at "])
+  var main = List<Line>(), others = List<Line>(), is_in_dump = false, is_in_main = false
+  for at, text in lines {
+    if text.starts_with("----- ") {
+      is_in_dump = text.starts_with(dump_start)
+      is_in_main = false
+    }
+
+    if not is_in_dump or is_lock_line(text) { continue }
+    if text.starts_with(`"`) or text.trim().is_empty() {
+      is_in_main = main.is_empty() and text.starts_with(`"main" `)
+    }
+
+    if is_in_main { main.push(Line { at, text }) } else { others.push(Line { at, text }) }
+  }
+
+  Layout { crash: main, others: [others] }
+}
+
+fn is_lock_line(line: [u8]) -> Bool {
+  text = without_indent(line)
+  text.size < line.size and text.starts_with("- ")
+}
