@@ -76,7 +76,7 @@ fn Budget.spend_on_passage(edit self, passage: [Line], mapping: Mapping) {
 fn Budget.spend_on_line(edit self, line: Line, mapping: Mapping) -> List<read Entry> {
   from mapping
 
-  frame = Frame.parse(line.text) else {
+  frame = line.frame() else {
     @spend_on_text(line.size())
     if class_named_on(line.text, mapping) is some(name) { @spend(name.size) }
     return []

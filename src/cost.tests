@@ -79,3 +79,12 @@ test "a run of neighbors is paid for writer by writer" {
     "{prefix(1, 1)}at a.a(:1)\n{prefix(1, 2)}at a.a(:1)\n".repeat(2) + "{prefix(1, 1)}at a.a()\n"
   expect_cost(capture + lines, header_cost + 4 * placed + ambiguous + 2 * narrowed_post)
 }
+
+test "in a hang, a run of neighbors goes past lock lines, which cost their size" {
+  hang = "=== crash report ===\nFormat: hang 1\nat a.a()\n----- pid 1 at noon\n"
+  narrowed_post = (16 + 8) + (16 + 8) + (16 + 5)
+  apart = 5 * (70 + 48) + (70 + 2 * 48) + (70 + 4 * 48 + narrowed_post + (16 + 8) + (16 + 7))
+  expect_cost("{hang}at a.a(:1)\n  - locked\nat a.a()", apart + narrowed_post)
+  expect_cost("{hang}at a.a(:1)\n  native\nat a.a()", apart)
+  expect_cost("{hang}at b.run(Native method)", 4 * (70 + 48) + 70 + 42 + 13 + 23)
+}

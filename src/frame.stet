@@ -12,6 +12,8 @@ pub data Frame {
   // A file's name, or words such as "Unknown Source".
   file: Str,
   line: LineNumber?,
+  // The words in place of a file say that the method is native, and so has none.
+  is_native: Bool = false,
   // The space at the end, including the line break if there is one.
   ending: Str,
 }
@@ -35,7 +37,9 @@ pub fn Frame.parse(bytes: [u8]) -> Frame? {
   (path, some(location)) = call.cut('(') else return none
   (module_prefix, class, method) = try parse_path(path)
   (file, line) = try parse_location(location)
-  Frame { indent, module_prefix, class, method, file, line, ending: text[content.size..] }
+  is_native = file == "Native Method"
+  ending = text[content.size..]
+  Frame { indent, module_prefix, class, method, file, line, is_native, ending }
 }
 
 pub fn without_indent(line: [u8]) -> [u8] { line[line.skip(0, spaces)..] }

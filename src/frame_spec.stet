@@ -14,6 +14,7 @@ pub spec fn spells(bytes: [u8], frame: Frame) -> Bool {
     and not path_of(frame).has('(')
     and spells_path(path_of(frame), frame.module_prefix, frame.class, frame.method)
     and spells_location(location, frame.file, frame.line)
+    and frame.is_native == (frame.file == "Native Method")
     and every byte in frame.ending.bytes { byte is ' ' | '\t' | '\n' | '\r' | 0x0c }
 }
 

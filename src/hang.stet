@@ -22,7 +22,8 @@ pub fn layout_of_hang(lines: [[u8]], process: [u8]) -> Layout {
       is_in_main = main.is_empty() and text.starts_with(`"main" `)
     }
 
-    if is_in_main { main.push(Line { at, text }) } else { others.push(Line { at, text }) }
+    line = Line { at, text, is_in_dump }
+    if is_in_main { main.push(line) } else { others.push(line) }
   }
 
   Layout { crash: main, others: [others] }

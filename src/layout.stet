@@ -2,12 +2,20 @@
 
 import ./capture { layout_of_capture }
 import ./format { format_of }
+import ./frame { Frame }
 import ./hang { layout_of_hang }
 
 // A line of the app's, and its position in the report. Only a capture's lines have a prefix.
-pub data Line { at: Size, prefix: [u8] = [], text: [u8] }
+pub data Line { at: Size, prefix: [u8] = [], text: [u8], is_in_dump: Bool = false }
 
 pub fn Line.size(self) -> Size { @prefix.size + @text.size }
+
+// A dump has a spelling of its own for a native method.
+pub fn Line.frame(self) -> Frame? {
+  var frame = try Frame.parse(@text)
+  if @is_in_dump and frame.file == "Native method" { frame.is_native = true }
+  frame
+}
 
 // Lines that are read by themselves. Frames are only neighbors if they're consecutive in a passage.
 pub type Passage = List<Line>

@@ -57,7 +57,7 @@ fn add_line(
 }
 
 pub fn source_file(method: Str, frame: Frame, mapping: Mapping) -> Text {
-  if frame.file == "Native Method" { return frame.file }
+  if frame.is_native { return frame.file }
 
   class = method.cut_last('.').0
   if mapping.source_files.get(class) is some(file) { return file }

@@ -123,7 +123,7 @@ spec fn joined(lines: [[u8]], parts: [Part]) -> [u8] {
 spec fn keeps_other_text(layout: Layout, parts: [Part]) -> Bool {
   every at, part in parts {
     part is none or any passage in layout.passages() {
-      any line in passage { line.at == at and Frame.parse(line.text) is not none }
+      any line in passage { line.at == at and line.frame() is not none }
     }
   }
 }
@@ -160,12 +160,12 @@ spec fn names_all_possible(text: [u8], at: Int, frames: [Frame?], mapping: Mappi
   }
 }
 
-spec fn frames_on(lines: [Line]) -> [Frame?] { lines.map(line => Frame.parse(line.text)) }
+spec fn frames_on(lines: [Line]) -> [Frame?] { lines.map(line => line.frame()) }
 
 fn resolve_lines(lines: [Line], mapping: Mapping) -> List<ResolvedLine> {
   claim resolves(result, lines, mapping)
 
-  frames = lines.map(line => Frame.parse(line.text))
+  frames = lines.map(line => line.frame())
   var resolved = List<ResolvedLine>()
   resolved.reserve(lines.size)
   for i, readings in take resolve(frames, mapping) {
@@ -178,7 +178,7 @@ fn resolve_lines(lines: [Line], mapping: Mapping) -> List<ResolvedLine> {
 spec fn resolves(resolved: [ResolvedLine], lines: [Line], mapping: Mapping) -> Bool {
   resolved.size == lines.size and every i, line in lines {
     resolved[i].bytes == line.text
-      and resolved[i].frame == Frame.parse(line.text)
+      and resolved[i].frame == line.frame()
       and shows_all_possible(resolved[i].readings, i, frames_on(lines), mapping)
       and are_from_mapping(resolved[i].readings, resolved[i].frame, mapping)
   }

@@ -1,8 +1,8 @@
 // Traces of hangs, which have every thread of several processes.
 
 import ./android {
-  body_of, call_of_outline, either, hang, maybe_cancel, maybe_confirm, npe, only_confirm, outline,
-  plain, plain_key, post, restored_post, restored_undo, undo,
+  body_of, call_of_outline, capture, either, hang, maybe_cancel, maybe_confirm, npe, only_confirm,
+  outline, plain, plain_key, post, restored_post, restored_undo, undo,
 }
 
 const dump = "----- pid 4242 at 2027-01-07 10:00:00 -----"
@@ -46,6 +46,18 @@ test "any other line parts neighbors" {
   between = each(native, "- locked <0x0a> (a a)", "\t-locked", "", io, dump)
   expect body_of(hang([dump, main, post, between, either]))
     == [dump, main, restored_post, between, maybe_confirm, maybe_cancel]
+}
+
+test "a dump's spelling of a native method is kept" {
+  location = each("(Native method)", "(Native Method)")
+  expect body_of(hang([dump, main, "\tat a.b{location}", native, either, dump_end]))[2..]
+    == ["\tat com.bank.Ledger.undo{location}", native, maybe_confirm, maybe_cancel, dump_end]
+}
+
+test "that spelling means nothing in another format" {
+  frame = "\tat a.b(Native method)"
+  report = each(plain([frame]), capture(["01-07 10:00:00.123 4242 1 E Bank: {frame}"]))
+  expect body_of(report)[0].ends_with("\tat com.bank.Ledger.undo(Ledger.java)")
 }
 
 test "only the app's dumps are restored, and only its first main thread counts" {
