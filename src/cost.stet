@@ -5,7 +5,7 @@
 
 import ./frame { Frame }
 import ./grouping { class_named_on }
-import ./layout { Line, layout_of }
+import ./layout { Layout, Line, Passage, layout_of }
 import ./mapping { Entry, Mapping }
 import ./render { source_file }
 import ./resolve { calls_outline, candidates, entries_of }
@@ -41,25 +41,29 @@ fn Budget.spend_on_report(edit self, report: [u8], mapping: Mapping) {
   @spend(line_cost * lines.size)
 
   layout = layout_of(lines)
-  @spend_on_passage(layout.crash, mapping)
-  for passage in layout.others { @spend_on_passage(passage, mapping) }
-
-  var is_read = List.filled(lines.size, false)
-  for line in layout.crash { is_read[line.at] = true }
-  for passage in layout.others {
-    for line in passage { is_read[line.at] = true }
+  var is_read = List.filled(layout.lines.size, false)
+  @spend_on_passage(layout, layout.passages.crash, edit is_read, mapping)
+  for passage in layout.passages.others {
+    @spend_on_passage(layout, passage, edit is_read, mapping)
   }
 
-  for at, line in lines {
+  for at, line in layout.lines {
     if not is_read[at] { @spend_on_text(line.size) }
   }
 }
 
-fn Budget.spend_on_passage(edit self, passage: [Line], mapping: Mapping) {
+fn Budget.spend_on_passage(
+  edit self,
+  layout: Layout,
+  passage: Passage,
+  edit is_read: [Bool],
+  mapping: Mapping,
+) {
   // A run of neighbors is only narrowed if one of its frames picks several entries.
   var unpaid = List<read Entry>(), is_narrowed = false
-  for line in passage {
-    picked = @spend_on_line(line, mapping)
+  for at in passage {
+    is_read[at] = true
+    picked = @spend_on_line(layout.line(at), mapping)
     if picked.is_empty() {
       unpaid.clear()
       is_narrowed = false

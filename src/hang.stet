@@ -1,16 +1,14 @@
 // Finds the app's lines in the trace of a hang.
 
 import ./frame { without_indent }
-import ./layout { Layout, Line }
+import ./layout { Passage, Passages }
 
 // The main thread is the crash, and all other lines of the app's dumps are one passage. That parts
 // no neighbors and makes no new ones, since every stretch of either begins with a line that isn't a
 // frame. Lock lines are left out, so that the frames around them are neighbors.
-pub fn layout_of_hang(lines: [[u8]], process: [u8]) -> Layout {
-  from lines
-
+pub fn passages_of_hang(lines: [[u8]], process: [u8]) -> Passages {
   dump_start = concat(["----- pid ", process, " at "])
-  var main = List<Line>(), others = List<Line>(), is_in_dump = false, is_in_main = false
+  var main: Passage = [], others: Passage = [], is_in_dump = false, is_in_main = false
   for at, text in lines {
     if text.starts_with("----- ") {
       is_in_dump = text.starts_with(dump_start)
@@ -22,11 +20,10 @@ pub fn layout_of_hang(lines: [[u8]], process: [u8]) -> Layout {
       is_in_main = main.is_empty() and text.starts_with(`"main" `)
     }
 
-    line = Line { at, text, is_in_dump }
-    if is_in_main { main.push(line) } else { others.push(line) }
+    if is_in_main { main.push(at) } else { others.push(at) }
   }
 
-  Layout { crash: main, others: [others] }
+  Passages { crash: main, others: [others] }
 }
 
 fn is_lock_line(line: [u8]) -> Bool {

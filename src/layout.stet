@@ -1,12 +1,54 @@
 // Sorts a report's lines into the passages that are restored.
 
-import ./capture { layout_of_capture }
-import ./format { format_of }
+import ./capture { passages_of_capture }
+import ./format { Format, format_of }
 import ./frame { Frame }
-import ./hang { layout_of_hang }
+import ./hang { passages_of_hang }
+import ./prefix { prefix_size }
 
-// A line of the app's, and its position in the report. Only a capture's lines have a prefix.
-pub data Line { at: Size, prefix: [u8] = [], text: [u8], is_in_dump: Bool = false }
+// The positions of lines that are read by themselves. Frames are only neighbors if they're
+// consecutive in a passage.
+pub type Passage = List<Int>
+
+// The key and the exception come from the crash's passage alone, which is empty if there's no
+// crash. A line that's in no passage isn't read at all.
+pub data Passages { crash: Passage, others: List<Passage> = [] }
+
+pub type Layout {
+  pub readonly lines: List<[u8]>,
+  pub readonly format: Format,
+  pub readonly passages: Passages,
+}
+
+pub fn layout_of(take lines: List<[u8]>) -> Layout {
+  claim result.lines == lines and result.format == format_of(result.lines)
+  claim if result.format is :plain {
+    result.passages.crash == range_list(0, result.lines.size) and result.passages.others.is_empty()
+  }
+
+  format = format_of(lines)
+  passages = match format {
+    :plain => Passages { crash: List.filled_by(lines.size, at => at) }
+    :logcat(process) => passages_of_capture(lines, process)
+    :hang(process) => passages_of_hang(lines, process)
+  }
+
+  Layout { lines, format, passages }
+}
+
+pub spec fn Passages.all(self) -> [Passage] { [@crash] + @others }
+
+// A line of a passage. Only a capture's lines have a prefix.
+pub data Line { prefix: [u8], text: [u8], is_in_dump: Bool }
+
+pub fn Layout.line(self, at: Int) -> Line {
+  require 0 <= at < @lines.size
+  claim result.prefix + result.text == @lines[at]
+
+  bytes = @lines[at]
+  start = if @format is :logcat(_) and prefix_size(bytes) is some(size) { size } else { 0 }
+  Line { prefix: bytes[..start], text: bytes[start..], is_in_dump: @format is :hang(_) }
+}
 
 pub fn Line.size(self) -> Size { @prefix.size + @text.size }
 
@@ -16,26 +58,3 @@ pub fn Line.frame(self) -> Frame? {
   if @is_in_dump and frame.file == "Native method" { frame.is_native = true }
   frame
 }
-
-// Lines that are read by themselves. Frames are only neighbors if they're consecutive in a passage.
-pub type Passage = List<Line>
-
-// The key and the exception come from the crash's passage alone, which is empty if there's no
-// crash. A line that's in no passage isn't read at all.
-pub data Layout { crash: Passage, others: List<Passage> = [] }
-
-pub fn layout_of(lines: [[u8]]) -> Layout {
-  claim if format_of(lines) is :plain {
-    result.others.is_empty()
-      and result.crash.size == lines.size
-      and every at, text in lines { result.crash[at] == Line { at, text } }
-  }
-
-  match format_of(lines) {
-    :plain => Layout { crash: List.filled_by(lines.size, at => Line { at, text: lines[at] }) }
-    :logcat(process) => layout_of_capture(lines, process)
-    :hang(process) => layout_of_hang(lines, process)
-  }
-}
-
-pub spec fn Layout.passages(self) -> [Passage] { [@crash] + @others }

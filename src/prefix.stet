@@ -8,8 +8,8 @@ pub data Writer { thread: [u8], tag: [u8] }
 pub fn Prefix.parse(line: [u8]) -> Prefix? {
   claim if result is some(prefix) { prefix.size <= line.size }
 
-  end = try line.find_bytes(": ")
-  (date, after_date) = try cut_field(line[..end])
+  size = try prefix_size(line)
+  (date, after_date) = try cut_field(line[..size - 2])
   (time, after_time) = try cut_field(after_date)
   (process, after_process) = try cut_field(after_time)
   (thread, after_thread) = try cut_field(after_process)
@@ -18,8 +18,11 @@ pub fn Prefix.parse(line: [u8]) -> Prefix? {
   if not (has_shape(date, "00-00") and has_shape(time, "00:00:00.000")) { return none }
   if not (is_number(process) and is_number(thread)) { return none }
   if level is not ['V' | 'D' | 'I' | 'W' | 'E' | 'F'] or padded_tag.is_empty() { return none }
-  Prefix { size: end + 2, process, writer: Writer { thread, tag: padded_tag.trim_end_chars(" ") } }
+  Prefix { size, process, writer: Writer { thread, tag: padded_tag.trim_end_chars(" ") } }
 }
+
+// Where the line's prefix ends, supposing that it has one.
+pub fn prefix_size(line: [u8]) -> Size? { (try line.find_bytes(": ")) + 2 }
 
 pub fn is_number(text: [u8]) -> Bool { not text.is_empty() and text.all(byte => byte.is_digit()) }
 

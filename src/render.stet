@@ -36,7 +36,8 @@ pub fn render(prefix: [u8], frame: Frame, readings: [Reading], mapping: Mapping)
     }
   }
 
-  text + frame.ending.bytes
+  text.extend(frame.ending)
+  text
 }
 
 fn add_line(
@@ -51,7 +52,11 @@ fn add_line(
 
   text.extend(frame.indent)
   if count > 1 { text.extend("[{index + 1} of {count}] ") }
-  text.extend("at {frame.module_prefix}{call.name}({source_file(call.name, frame, mapping)}")
+  text.extend("at ")
+  text.extend(frame.module_prefix)
+  text.extend(call.name)
+  text.extend("(")
+  text.extend(source_file(call.name, frame, mapping))
   if call.line is some(line) { text.extend(":{line}") }
   text.extend(")")
 }

@@ -1,9 +1,9 @@
 // Restores one whole report.
 
-import ./format { Format, format_of }
+import ./format { Format }
 import ./frame { Frame }
 import ./grouping { ResolvedLine, Summary, summarize, summarize_hang }
-import ./layout { Layout, Line, layout_of }
+import ./layout { Layout, Passage, layout_of }
 import ./mapping { Entry, LineNumber, Mapping }
 import ./render { names, names_every_call, render, rendering }
 import ./resolve { Reading, are_from_mapping, may_be_in, resolve, shows_all_possible }
@@ -56,39 +56,37 @@ pub data Restored { text: List<u8>, summary: Summary? }
 pub fn restore(report: [u8], mapping: Mapping) -> Restored {
   proved require build_of(report) is :named(build) and build == mapping.build
 
-  spec all = report.split_inclusive('\n')
+  spec laid_out = layout_of(report.split_inclusive('\n'))
 
   // The text has one part for each line, in order, and only a frame's part differs from its line.
   claim any parts: List<Part> {
-    result.text == joined(all, parts)
-      and keeps_other_text(layout_of(all), parts)
-      and every passage in layout_of(all).passages() { restores_frames(passage, parts, mapping) }
-  }
-
-  claim (result.summary is none) == layout_of(all).crash.is_empty()
-  claim if result.summary is some(summary) {
-    summary
-      == if format_of(all) is :hang(_) {
-        summarize_hang(resolve_lines(layout_of(all).crash, mapping))
-      } else {
-        summarize(resolve_lines(layout_of(all).crash, mapping), mapping)
+    result.text == joined(laid_out.lines, parts)
+      and keeps_other_text(laid_out, parts)
+      and every passage in laid_out.passages.all() {
+        restores_frames(laid_out, passage, parts, mapping)
       }
   }
 
-  lines = report.split_inclusive('\n')
-  layout = layout_of(lines)
-  crash = resolve_lines(layout.crash, mapping)
-
-  // This comes first, so that its copies of the names are freed before the text is built.
-  summary = summary_of(crash, format_of(lines), mapping)
-
-  var parts = List<Part>.filled(lines.size, none)
-  write_frames(edit parts, layout.crash, crash, mapping)
-  for passage in layout.others {
-    write_frames(edit parts, passage, resolve_lines(passage, mapping), mapping)
+  claim (result.summary is none) == laid_out.passages.crash.is_empty()
+  claim if result.summary is some(summary) {
+    lines = resolve_lines(laid_out, laid_out.passages.crash, mapping)
+    summary
+      == if laid_out.format is :hang(_) { summarize_hang(lines) } else { summarize(lines, mapping) }
   }
 
-  Restored { text: join(lines, parts), summary }
+  layout = layout_of(report.split_inclusive('\n'))
+  crash = resolve_lines(layout, layout.passages.crash, mapping)
+
+  // This comes first, so that its copies of the names are freed before the text is built.
+  summary = summary_of(crash, layout.format, mapping)
+
+  var parts = List<Part>.filled(layout.lines.size, none)
+  write_frames(edit parts, layout, layout.passages.crash, crash, mapping)
+  for passage in layout.passages.others {
+    write_frames(edit parts, layout, passage, resolve_lines(layout, passage, mapping), mapping)
+  }
+
+  Restored { text: join(layout.lines, parts), summary }
 }
 
 fn summary_of(crash: [ResolvedLine], format: Format, mapping: Mapping) -> Summary? {
@@ -122,28 +120,27 @@ spec fn joined(lines: [[u8]], parts: [Part]) -> [u8] {
 
 spec fn keeps_other_text(layout: Layout, parts: [Part]) -> Bool {
   every at, part in parts {
-    part is none or any passage in layout.passages() {
-      any line in passage { line.at == at and line.frame() is not none }
+    part is none or any passage in layout.passages.all() {
+      passage.has(at) and layout.line(at).frame() is not none
     }
   }
 }
 
 // A frame of a mapped class gives way to its readings, and any other stays as it is.
-spec fn restores_frames(passage: [Line], parts: [Part], mapping: Mapping) -> Bool {
-  frames = frames_on(passage)
-  every at, line in passage {
-    line.at < parts.size
-      and if frames[at] is some(frame) and mapping.classes.has(frame.class) {
-        parts[line.at] is some(part)
-          and names_all_possible(part, at, frames, mapping)
-          and any readings: List<Reading> {
-            part == rendering(line.prefix, frame, readings, mapping)
-              and shows_all_possible(readings, at, frames, mapping)
-              and are_from_mapping(readings, frame, mapping)
-          }
-      } else {
-        parts[line.at] is none
-      }
+spec fn restores_frames(layout: Layout, passage: Passage, parts: [Part], mapping: Mapping) -> Bool {
+  frames = frames_on(layout, passage)
+  every i, at in passage {
+    if frames[i] is some(frame) and mapping.classes.has(frame.class) {
+      parts[at] is some(part)
+        and names_all_possible(part, i, frames, mapping)
+        and any readings: List<Reading> {
+          part == rendering(layout.line(at).prefix, frame, readings, mapping)
+            and shows_all_possible(readings, i, frames, mapping)
+            and are_from_mapping(readings, frame, mapping)
+        }
+    } else {
+      parts[at] is none
+    }
   }
 }
 
@@ -160,34 +157,49 @@ spec fn names_all_possible(text: [u8], at: Int, frames: [Frame?], mapping: Mappi
   }
 }
 
-spec fn frames_on(lines: [Line]) -> [Frame?] { lines.map(line => line.frame()) }
+spec fn frames_on(layout: Layout, passage: Passage) -> [Frame?] {
+  passage.map(at => layout.line(at).frame())
+}
 
-fn resolve_lines(lines: [Line], mapping: Mapping) -> List<ResolvedLine> {
-  claim resolves(result, lines, mapping)
+fn resolve_lines(layout: Layout, passage: Passage, mapping: Mapping) -> List<ResolvedLine> {
+  claim resolves(result, layout, passage, mapping)
 
-  frames = lines.map(line => line.frame())
+  frames = passage.map(at => layout.line(at).frame())
   var resolved = List<ResolvedLine>()
-  resolved.reserve(lines.size)
+  resolved.reserve(passage.size)
   for i, readings in take resolve(frames, mapping) {
-    resolved.push(ResolvedLine { bytes: lines[i].text, frame: frames[i], readings })
+    resolved.push(ResolvedLine { bytes: layout.line(passage[i]).text, frame: frames[i], readings })
   }
 
   resolved
 }
 
-spec fn resolves(resolved: [ResolvedLine], lines: [Line], mapping: Mapping) -> Bool {
-  resolved.size == lines.size and every i, line in lines {
-    resolved[i].bytes == line.text
-      and resolved[i].frame == line.frame()
-      and shows_all_possible(resolved[i].readings, i, frames_on(lines), mapping)
+spec fn resolves(
+  resolved: [ResolvedLine],
+  layout: Layout,
+  passage: Passage,
+  mapping: Mapping,
+) -> Bool {
+  resolved.size == passage.size and every i, at in passage {
+    resolved[i].bytes == layout.line(at).text
+      and resolved[i].frame == layout.line(at).frame()
+      and shows_all_possible(resolved[i].readings, i, frames_on(layout, passage), mapping)
       and are_from_mapping(resolved[i].readings, resolved[i].frame, mapping)
   }
 }
 
-fn write_frames(edit parts: [Part], passage: [Line], resolved: [ResolvedLine], mapping: Mapping) {
-  for i, line in resolved {
+// This frees each line's readings once they're written.
+fn write_frames(
+  edit parts: [Part],
+  layout: Layout,
+  passage: Passage,
+  take resolved: List<ResolvedLine>,
+  mapping: Mapping,
+) {
+  for i, line in take resolved {
     if line.frame is some(frame) and not line.readings.is_empty() {
-      parts[passage[i].at] = render(passage[i].prefix, frame, line.readings, mapping)
+      at = passage[i]
+      parts[at] = render(layout.line(at).prefix, frame, line.readings, mapping)
     }
   }
 }
