@@ -5,6 +5,7 @@ package retrace
 import (
 	"errors"
 	"math"
+	"strings"
 	"testing"
 	"time"
 )
@@ -42,4 +43,9 @@ func TestAReportJustWithinTheLimitFitsInMemoryAndTime(t *testing.T) {
 			}
 		})
 	}
+}
+
+func TestTheLongestCaptureAndHangJustWithinTheLimit(t *testing.T) {
+	expectAllRestored(t, reportIn("logcat", numbered(logged("4242", "N", "T", post), 1_500_000)))
+	expectAllRestored(t, reportIn("hang", "----- pid 4242 at noon\n\"main\" tid=1\n"+strings.Repeat(post, 2_000_000)))
 }

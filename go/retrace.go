@@ -82,7 +82,8 @@ type Event struct {
 	// Only a Report has the rest.
 	Status   Status
 	Original string
-	// Key is shared by similar crashes, in any build. It's empty unless the report was restored.
+	// Key is shared by similar crashes, in any build. It's empty unless the report was restored, and
+	// also for a capture with no crash or a hang with no main thread.
 	Key string
 	// Exception is the readable name of what was thrown, if that was found.
 	Exception string
