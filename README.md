@@ -63,7 +63,10 @@ exception. The stream goes on. The cost depends only on the report and its mappi
 | frame whose short names have over 5,000 entries | 4 for each entry |
 | position in a call of an outline | 4 for each entry with the frame's short names, and the calls there, as above |
 
-That allows a million frames of about two calls each, or 1,400 frames with 2,000 readings each.
+In a capture, a line's size includes its prefix, so each call pays for the prefix that it's printed with.
+A line that isn't the app's stays unchanged, and names no class.
+
+A plain report can have a million frames of about two calls each, or 1,400 frames with 2,000 readings each.
 A report of up to 1 MB comes out within a few seconds and 1 GiB. The slowest that was found took 9 s,
 with a mapping that gave 300,000 methods one short name.
 
@@ -140,6 +143,96 @@ and the exception. The frames on either side of it aren't neighbors.
 
 NOTES.md has the finer rules.
 
+## Android's log captures and hang traces
+The line right after the begin marker may be `Format: logcat PID` or `Format: hang PID`, apart from trailing
+white space. Anywhere else, or in any other form, it's ordinary text. PID is the app's process number, in
+digits, and is compared as written. Only that process's lines are restored, or count for the key and the
+exception. All others come out unchanged and in their places.
+
+**The process number is trusted.** If it's another app's, or the system gave it to another app or build
+during the capture, those frames are restored with this build's mapping, and get wrong names.
+
+A capture with no crash, or a hang with no main thread, is still `restored`, but has no key or exception.
+
+**A capture** is what `logcat -v threadtime` prints. This is sample/capture.txt:
+
+```
+=== crash report ===
+Format: logcat 4242
+Build: 4.1.0
+01-07 10:00:00.123  4242  4242 E AndroidRuntime: FATAL EXCEPTION: main
+01-07 10:00:00.123  4242  4242 E AndroidRuntime: a.b: 120.00 short
+01-07 10:00:00.123   977   977 W Weather :     at a.a.a(SourceFile:5)
+01-07 10:00:00.124  4242  4242 E AndroidRuntime:     at a.a.a(SourceFile:5)
+01-07 10:00:00.124  4242  4242 E AndroidRuntime:     at a.c.a(SourceFile:2)
+=== end of report ===
+```
+
+In go/, `go run ./cmd/retrace ../sample/mappings < ../sample/capture.txt` prints:
+
+```
+=== crash report ===
+Format: logcat 4242
+Build: 4.1.0
+01-07 10:00:00.123  4242  4242 E AndroidRuntime: FATAL EXCEPTION: main
+01-07 10:00:00.123  4242  4242 E AndroidRuntime: a.b: 120.00 short
+01-07 10:00:00.123   977   977 W Weather :     at a.a.a(SourceFile:5)
+01-07 10:00:00.124  4242  4242 E AndroidRuntime:     at com.bank.Money.requireFunds(Money.java:8)
+01-07 10:00:00.124  4242  4242 E AndroidRuntime:     at com.bank.Ledger.post(Ledger.kt:43)
+01-07 10:00:00.124  4242  4242 E AndroidRuntime:     at com.bank.PayScreen.confirm(PayScreen.java:22)
+=== end of report ===
+restored: build="4.1.0" key="4cccbd6de2e0321b35e9da2ea4890a7a" exception="com.bank.NoFundsException"
+```
+
+- A *prefix* starts its line. It has a date and a time in just that shape, a process number, a thread number,
+  one letter of `VDIWEF` and a tag, with spaces between them. It ends with the line's first `: `.
+- The app's lines with the same thread number and tag have one *writer*, and each writer is read by itself.
+  Frames are neighbors if they're consecutive among their writer's lines.
+- The crash starts at the app's first line that begins `FATAL EXCEPTION:` after its prefix. Its key and
+  exception are those of a plain report of that writer's lines from there on, without their prefixes.
+
+**A hang** has a *dump* of the threads of each process. This is sample/hang.txt:
+
+```
+=== crash report ===
+Format: hang 4242
+Build: 4.2.0
+----- pid 4242 at 2027-01-07 10:00:00 -----
+"main" prio=5 tid=1 Native
+  at a.c.a(Native method)
+  - locked <0x0a> (a a.c)
+  at a.a.a(SourceFile:2)
+----- pid 977 at 2027-01-07 10:00:00 -----
+"main" prio=5 tid=1 Waiting
+  at a.a.a(SourceFile:2)
+=== end of report ===
+```
+
+In go/, `go run ./cmd/retrace ../sample/mappings < ../sample/hang.txt` prints:
+
+```
+=== crash report ===
+Format: hang 4242
+Build: 4.2.0
+----- pid 4242 at 2027-01-07 10:00:00 -----
+"main" prio=5 tid=1 Native
+  at com.bank.Ledger.post(Native method)
+  - locked <0x0a> (a a.c)
+  at com.bank.PayScreen.confirm(PayScreen.java:26)
+----- pid 977 at 2027-01-07 10:00:00 -----
+"main" prio=5 tid=1 Waiting
+  at a.a.a(SourceFile:2)
+=== end of report ===
+restored: build="4.2.0" key="48618e2fd41e6818620ab92809c96201" exception=""
+```
+
+- A dump starts at a line that begins `----- pid PID at `, and ends at the next that begins `----- `, or with
+  the report. Every thread in the app's dumps is restored, and keeps `(Native method)`.
+- A *lock line* begins `- ` after an indent. Frames with only lock lines between them are neighbors.
+- The main thread starts at the app's first line that begins `"main" `. It ends at the next line that's blank
+  or begins with `"`, or with its dump. Its frames are one stack, whose top five calls make the key.
+- A hang has no exception, and never shares a key with a report in another format.
+
 ## What's proved and what's tested
 These are proved for all input. Each says where its proof stops.
 - **Builds.** A report is only restored with a mapping that was supplied for the build that all its
@@ -182,5 +275,5 @@ Streams, mappings, narrowing and keys are also compared with plain models, and o
 crash in two drawn builds. tests/stored_keys.tests has keys that mustn't change. The mappings in the tests
 were written for them, and none came from R8 itself.
 
-The library trusts that the table which you supply for a build is that build's, and that its lists
-of calls are complete.
+The library trusts that the table which you supply for a build is that build's, that its lists of calls
+are complete, and that the process number on a `Format:` line is the app's.

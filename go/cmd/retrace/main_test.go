@@ -33,6 +33,18 @@ func TestTheSampleIsRestored(t *testing.T) {
 	}
 }
 
+func TestTheReadmeShowsWhatEachFormatsSamplePrints(t *testing.T) {
+	readme := readSample(t, "../README.md")
+	for _, name := range []string{"capture.txt", "hang.txt"} {
+		input := readSample(t, name)
+		for _, block := range []string{input, restore(t, input)} {
+			if !strings.Contains(readme, "```\n"+block+"```\n") {
+				t.Errorf("README.md doesn't show this:\n%s", block)
+			}
+		}
+	}
+}
+
 func TestABuildCannotNameAPath(t *testing.T) {
 	report := "=== crash report ===\nBuild: ../mappings/4.1.0\n\tat a.a.a(:1)\n"
 	if got := restore(t, report); !strings.HasPrefix(got, report+"mapping skipped") {
