@@ -6,6 +6,7 @@
 import ./frame { Frame }
 import ./grouping { class_named_on }
 import ./layout { Layout, Line, Passage, layout_of }
+import ./layout_spec { ascends_below }
 import ./mapping { Entry, Mapping }
 import ./render { source_file }
 import ./resolve { calls_outline, candidates, entries_of }
@@ -59,6 +60,8 @@ fn Budget.spend_on_passage(
   edit is_read: [Bool],
   mapping: Mapping,
 ) {
+  proved require is_read.size == layout.lines.size and ascends_below(passage, layout.lines.size)
+
   // A run of neighbors is only narrowed if one of its frames picks several entries.
   var unpaid = List<read Entry>(), is_narrowed = false
   for at in passage {

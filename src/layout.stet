@@ -4,7 +4,8 @@ import ./capture { passages_of_capture }
 import ./format { Format, format_of }
 import ./frame { Frame }
 import ./hang { passages_of_hang }
-import ./prefix { prefix_size }
+import ./layout_spec { are_laid_out, is_read, is_the_apps }
+import ./prefix { Prefix, prefix_size }
 
 // The positions of lines that are read by themselves. Frames are only neighbors if they're
 // consecutive in a passage.
@@ -19,11 +20,19 @@ pub type Layout {
   pub readonly format: Format,
   pub readonly passages: Passages,
 }
+  claim are_laid_out(@passages, @lines.size)
 
 pub fn layout_of(take lines: List<[u8]>) -> Layout {
   claim result.lines == lines and result.format == format_of(result.lines)
-  claim if result.format is :plain {
-    result.passages.crash == range_list(0, result.lines.size) and result.passages.others.is_empty()
+  claim match result.format {
+    :plain => result.passages.crash == range_list(0, result.lines.size)
+      and result.passages.others.is_empty()
+    :logcat(process) => result.passages == passages_of_capture(result.lines, process)
+    :hang(process) => result.passages == passages_of_hang(result.lines, process)
+  }
+
+  claim every at in 0..result.lines.size {
+    if is_read(result.passages, at) { is_the_apps(result.lines, at) }
   }
 
   format = format_of(lines)
@@ -36,14 +45,17 @@ pub fn layout_of(take lines: List<[u8]>) -> Layout {
   Layout { lines, format, passages }
 }
 
-pub spec fn Passages.all(self) -> [Passage] { [@crash] + @others }
-
 // A line of a passage. Only a capture's lines have a prefix.
 pub data Line { prefix: [u8], text: [u8], is_in_dump: Bool }
 
 pub fn Layout.line(self, at: Int) -> Line {
   require 0 <= at < @lines.size
   claim result.prefix + result.text == @lines[at]
+  claim if @format is :logcat(_) {
+    if Prefix.parse(@lines[at]) is some(prefix) { result.prefix.size == prefix.size }
+  } else {
+    result.prefix.is_empty()
+  }
 
   bytes = @lines[at]
   start = if @format is :logcat(_) and prefix_size(bytes) is some(size) { size } else { 0 }
@@ -54,6 +66,11 @@ pub fn Line.size(self) -> Size { @prefix.size + @text.size }
 
 // A dump has a spelling of its own for a native method.
 pub fn Line.frame(self) -> Frame? {
+  claim (result is none) == (Frame.parse(@text) is none)
+  claim if result is some(frame) and Frame.parse(@text) is some(parsed) {
+    frame == Frame { ..parsed, is_native: frame.is_native } and (@is_in_dump or frame == parsed)
+  }
+
   var frame = try Frame.parse(@text)
   if @is_in_dump and frame.file == "Native method" { frame.is_native = true }
   frame

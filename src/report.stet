@@ -4,6 +4,7 @@ import ./format { Format }
 import ./frame { Frame }
 import ./grouping { ResolvedLine, Summary, summarize, summarize_hang }
 import ./layout { Layout, Passage, layout_of }
+import ./layout_spec { ascends_below, is_read, is_the_apps }
 import ./mapping { Entry, LineNumber, Mapping }
 import ./render { names, names_every_call, render, rendering }
 import ./resolve { Reading, are_from_mapping, may_be_in, resolve, shows_all_possible }
@@ -58,11 +59,13 @@ pub fn restore(report: [u8], mapping: Mapping) -> Restored {
 
   spec laid_out = layout_of(report.split_inclusive('\n'))
 
-  // The text has one part for each line, in order, and only a frame's part differs from its line.
+  // The text has one part for each line, in order, and only the app's frames change.
   claim any parts: List<Part> {
-    result.text == joined(laid_out.lines, parts)
+    parts.size == laid_out.lines.size
+      and result.text == joined(laid_out.lines, parts)
       and keeps_other_text(laid_out, parts)
-      and every passage in laid_out.passages.all() {
+      and restores_frames(laid_out, laid_out.passages.crash, parts, mapping)
+      and every passage in laid_out.passages.others {
         restores_frames(laid_out, passage, parts, mapping)
       }
   }
@@ -82,7 +85,13 @@ pub fn restore(report: [u8], mapping: Mapping) -> Restored {
 
   var parts = List<Part>.filled(layout.lines.size, none)
   write_frames(edit parts, layout, layout.passages.crash, crash, mapping)
-  for passage in layout.passages.others {
+  for done, passage in layout.passages.others {
+    invariant keeps_other_text(layout, parts)
+    invariant restores_frames(layout, layout.passages.crash, parts, mapping)
+    invariant every k in 0..done {
+      restores_frames(layout, layout.passages.others[k], parts, mapping)
+    }
+
     write_frames(edit parts, layout, passage, resolve_lines(layout, passage, mapping), mapping)
   }
 
@@ -119,28 +128,39 @@ spec fn joined(lines: [[u8]], parts: [Part]) -> [u8] {
 }
 
 spec fn keeps_other_text(layout: Layout, parts: [Part]) -> Bool {
-  every at, part in parts {
-    part is none or any passage in layout.passages.all() {
-      passage.has(at) and layout.line(at).frame() is not none
-    }
+  parts.size == layout.lines.size and every at, part in parts {
+    part is none or (is_the_apps(layout.lines, at) and layout.line(at).frame() is not none)
   }
 }
 
-// A frame of a mapped class gives way to its readings, and any other stays as it is.
 spec fn restores_frames(layout: Layout, passage: Passage, parts: [Part], mapping: Mapping) -> Bool {
-  frames = frames_on(layout, passage)
-  every i, at in passage {
-    if frames[i] is some(frame) and mapping.classes.has(frame.class) {
-      parts[at] is some(part)
-        and names_all_possible(part, i, frames, mapping)
-        and any readings: List<Reading> {
-          part == rendering(layout.line(at).prefix, frame, readings, mapping)
-            and shows_all_possible(readings, i, frames, mapping)
-            and are_from_mapping(readings, frame, mapping)
-        }
-    } else {
-      parts[at] is none
+  parts.size == layout.lines.size
+    and ascends_below(passage, parts.size)
+    and every i, at in passage {
+      restores_frame(parts[at], layout.line(at).prefix, i, frames_on(layout, passage), mapping)
     }
+}
+
+// A frame of a mapped class gives way to its readings, and any other stays as it is.
+spec fn restores_frame(
+  part: Part,
+  prefix: [u8],
+  at: Int,
+  frames: [Frame?],
+  mapping: Mapping,
+) -> Bool {
+  require 0 <= at < frames.size
+
+  if frames[at] is some(frame) and mapping.classes.has(frame.class) {
+    part is some(text)
+      and names_all_possible(text, at, frames, mapping)
+      and any readings: List<Reading> {
+        text == rendering(prefix, frame, readings, mapping)
+          and shows_all_possible(readings, at, frames, mapping)
+          and are_from_mapping(readings, frame, mapping)
+      }
+  } else {
+    part is none
   }
 }
 
@@ -158,10 +178,13 @@ spec fn names_all_possible(text: [u8], at: Int, frames: [Frame?], mapping: Mappi
 }
 
 spec fn frames_on(layout: Layout, passage: Passage) -> [Frame?] {
+  require ascends_below(passage, layout.lines.size)
+
   passage.map(at => layout.line(at).frame())
 }
 
 fn resolve_lines(layout: Layout, passage: Passage, mapping: Mapping) -> List<ResolvedLine> {
+  proved require ascends_below(passage, layout.lines.size)
   claim resolves(result, layout, passage, mapping)
 
   frames = passage.map(at => layout.line(at).frame())
@@ -180,12 +203,14 @@ spec fn resolves(
   passage: Passage,
   mapping: Mapping,
 ) -> Bool {
-  resolved.size == passage.size and every i, at in passage {
-    resolved[i].bytes == layout.line(at).text
-      and resolved[i].frame == layout.line(at).frame()
-      and shows_all_possible(resolved[i].readings, i, frames_on(layout, passage), mapping)
-      and are_from_mapping(resolved[i].readings, resolved[i].frame, mapping)
-  }
+  ascends_below(passage, layout.lines.size)
+    and resolved.size == passage.size
+    and every i, at in passage {
+      resolved[i].bytes == layout.line(at).text
+        and resolved[i].frame == layout.line(at).frame()
+        and shows_all_possible(resolved[i].readings, i, frames_on(layout, passage), mapping)
+        and are_from_mapping(resolved[i].readings, resolved[i].frame, mapping)
+    }
 }
 
 // This frees each line's readings once they're written.
@@ -196,10 +221,34 @@ fn write_frames(
   take resolved: List<ResolvedLine>,
   mapping: Mapping,
 ) {
+  proved require resolves(resolved, layout, passage, mapping)
+  proved require keeps_other_text(layout, parts)
+    and every at in passage { is_the_apps(layout.lines, at) }
+  claim keeps_other_text(layout, parts) and restores_frames(layout, passage, parts, mapping)
+  claim every at in 0..parts.size { passage.has(at) or parts[at] == (old parts)[at] }
+
+  spec frames = frames_on(layout, passage)
   for i, line in take resolved {
-    if line.frame is some(frame) and not line.readings.is_empty() {
-      at = passage[i]
-      parts[at] = render(layout.line(at).prefix, frame, line.readings, mapping)
+    invariant every k in 0..i {
+      restores_frame(parts[passage[k]], layout.line(passage[k]).prefix, k, frames, mapping)
     }
+
+    prefix = layout.line(passage[i]).prefix
+    part = restore_line(prefix, line, mapping)
+    prove line.frame == frames[i] and shows_all_possible(line.readings, i, frames, mapping)
+    prove if part is some(text) { names_all_possible(text, i, frames, mapping) } by {
+      if line.frame is some(frame) { names_every_call(prefix, frame, line.readings, mapping) }
+    }
+
+    prove restores_frame(part, prefix, i, frames, mapping)
+    parts[passage[i]] = part
+  }
+}
+
+fn restore_line(prefix: [u8], line: ResolvedLine, mapping: Mapping) -> Part {
+  if line.frame is some(frame) and not line.readings.is_empty() {
+    render(prefix, frame, line.readings, mapping)
+  } else {
+    none
   }
 }
