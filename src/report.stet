@@ -70,12 +70,12 @@ pub fn restore(report: [u8], mapping: Mapping) -> Restored {
       }
   }
 
-  claim (result.summary is none) == laid_out.passages.crash.is_empty()
-  claim if result.summary is some(summary) {
-    lines = resolve_lines(laid_out, laid_out.passages.crash, mapping)
-    summary
-      == if laid_out.format is :hang(_) { summarize_hang(lines) } else { summarize(lines, mapping) }
-  }
+  claim resolve_lines(laid_out, laid_out.passages.crash, mapping) returns _
+  claim result.summary == summary_of(
+    resolve_lines(laid_out, laid_out.passages.crash, mapping),
+    laid_out.format,
+    mapping,
+  )
 
   layout = layout_of(report.split_inclusive('\n'))
   crash = resolve_lines(layout, layout.passages.crash, mapping)
@@ -98,7 +98,41 @@ pub fn restore(report: [u8], mapping: Mapping) -> Restored {
   Restored { text: join(layout.lines, parts), summary }
 }
 
+// No other app, writer or thread can change a key or an exception, and nor can a line's prefix.
+pub proof fn only_the_crash_counts(a: [u8], b: [u8], mapping: Mapping) {
+  spec first = layout_of(a.split_inclusive('\n'))
+  spec second = layout_of(b.split_inclusive('\n'))
+
+  require build_of(a) == :named(mapping.build), build_of(b) == :named(mapping.build)
+  require (first.format is :hang(_)) == (second.format is :hang(_))
+  require crash_text(first) == crash_text(second)
+
+  claim restore(a, mapping).summary == restore(b, mapping).summary
+
+  prove frames_on(first, first.passages.crash) == frames_on(second, second.passages.crash)
+  if resolve_lines(first, first.passages.crash, mapping) returns ours
+      and resolve_lines(second, second.passages.crash, mapping) returns theirs {
+    prove ours.size == theirs.size
+    prove every i, line in ours {
+      line.bytes == crash_text(first)[i] and theirs[i].bytes == crash_text(second)[i]
+    }
+
+    prove every i, line in ours { line.frame == theirs[i].frame }
+    prove every i, line in ours { line.readings == theirs[i].readings }
+    prove identical(ours, theirs)
+  }
+}
+
+spec fn crash_text(layout: Layout) -> [[u8]] {
+  layout.passages.crash.map(at => layout.line(at).text)
+}
+
 fn summary_of(crash: [ResolvedLine], format: Format, mapping: Mapping) -> Summary? {
+  claim (result is none) == crash.is_empty()
+  claim if result is some(summary) {
+    summary == if format is :hang(_) { summarize_hang(crash) } else { summarize(crash, mapping) }
+  }
+
   if crash.is_empty() { return none }
   match format {
     :plain | :logcat(_) => summarize(crash, mapping)
@@ -186,6 +220,7 @@ spec fn frames_on(layout: Layout, passage: Passage) -> [Frame?] {
 fn resolve_lines(layout: Layout, passage: Passage, mapping: Mapping) -> List<ResolvedLine> {
   proved require ascends_below(passage, layout.lines.size)
   claim resolves(result, layout, passage, mapping)
+  claim result.map(line => line.readings) == resolve(frames_on(layout, passage), mapping)
 
   frames = passage.map(at => layout.line(at).frame())
   var resolved = List<ResolvedLine>()
