@@ -248,16 +248,25 @@ These are proved for all input. Each says where its proof stops.
   you call `Next`. A restored report depends only on its own bytes and its mapping.
 - **Pauses.** Every byte that's pushed is either still held or has been handed out once, in order, as
   a line or as a report's original. A pause, a skip or a refused mapping doesn't change that.
-- **Other text.** A line is taken for a frame just if it's written as src/frame_spec.stet says. In a
-  restored report, every other line is unchanged and in its place, and so is a frame of an unmapped class.
+- **Other text.** A line of the app's is taken for a frame just if it's written as src/frame_spec.stet says,
+  after its prefix in a capture. In a plain report, all lines are the app's. In a restored report, every
+  other line is unchanged and in its place, and so is a frame of an unmapped class.
+- **Captures and hangs.** The app's lines, a capture's crash and a hang's main thread are those that
+  src/layout_spec.stet gives. All the app's lines but lock lines are read, in order, and each writer's apart
+  from the others'. Each call that a frame becomes has that frame's prefix. A restored report has a key just
+  if it's plain, or has a crash or a main thread. Given the format and the mapping, the key and the exception
+  depend only on the text of those lines, after their prefixes. A hang has no exception, and its key is made
+  from its main thread's top five calls. Recognizing a `Format:` line, a prefix or a lock line is only tested.
+  So is that a logged crash has the same names, key and exception as a plain one, that other apps' lines make
+  no difference to which readings are shown, and that a hang's key differs from every crash's.
 - **Names.** The text of a frame has every reading that its short names, its line, the lists of calls
   and an outline's frame leave possible, each with its inlined calls in order. Each name comes from an
   entry with the frame's short names, or is the frame's own if there's none. The proof starts from the
   entries that were read, and reading a mapping is only tested. So are file names, the exact source
   line, and that impossible readings are dropped. Where neighbors contradict the lists of calls, it's
   proved that each keeps a reading, and only tested that it keeps them all.
-- **Keys.** A key and an exception are made from readable names alone, as src/grouping_spec.stet says.
-  Two reports share them, whatever their mappings, if their lines are of the same kinds, give the same
+- **Keys.** A crash's key and exception are made from readable names alone, as src/grouping_spec.stet says.
+  Two crashes share them, whatever their mappings, if their lines are of the same kinds, give the same
   counted calls, and name the same classes, each with a dot in both or in neither. A frame's source lines
   and the order of its readings don't count. Lines below a crash's end add nothing, though it's only
   tested that they can't narrow a frame above it. Reading an exception's class, a heading, a `Suppressed:`,
@@ -271,9 +280,9 @@ The Go package is only tested. test/hosts.sh runs its tests, which include damag
 mapping. slow/limit.sh restores reports that are just within the limit on cost, and the gate doesn't run
 it. The number that you pass to `New` is checked at run time.
 
-Streams, mappings, narrowing and keys are also compared with plain models, and one of those prints a drawn
-crash in two drawn builds. tests/stored_keys.tests has keys that mustn't change. The mappings in the tests
-were written for them, and none came from R8 itself.
+Streams, mappings, narrowing, keys, captures and hangs are also compared with plain models, and one of those
+prints a drawn crash in two drawn builds. tests/stored_keys.tests has keys that mustn't change. The mappings,
+captures and hangs in the tests were written for them, and none came from R8 or Android itself.
 
 The library trusts that the table which you supply for a build is that build's, that its lists of calls
 are complete, and that the process number on a `Format:` line is the app's.
