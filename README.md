@@ -254,8 +254,8 @@ These are proved for all input. Each says where its proof stops.
 - **Captures and hangs.** The app's lines, a capture's crash and a hang's main thread are those that
   src/layout_spec.stet gives. All the app's lines but lock lines are read, in order, and each writer's apart
   from the others'. Each call that a frame becomes has that frame's prefix. A restored report has a key just
-  if it's plain, or has a crash or a main thread. Given the format and the mapping, the key and the exception
-  depend only on the text of those lines, after their prefixes. A hang has no exception, and its key is made
+  if it's plain, or has a crash or a main thread. Only the text of that crash or thread, without prefixes,
+  the format and the mapping decide the key and the exception. A hang has no exception, and its key is made
   from its main thread's top five calls. Recognizing a `Format:` line, a prefix or a lock line is only tested.
   So is that a logged crash has the same names, key and exception as a plain one, that other apps' lines make
   no difference to which readings are shown, and that a hang's key differs from every crash's.
