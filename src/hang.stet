@@ -23,6 +23,8 @@ pub fn passages_of_hang(lines: [[u8]], process: [u8]) -> Passages {
     invariant is_in_main == is_main_thread(lines, process, at - 1)
     invariant main.is_empty() == not has_main_by(lines, process, at - 1)
     invariant ascends_below(main, at) and ascends_below(others, at)
+
+    // These two say which lines each passage has so far.
     invariant every k in 0..at {
       main.has(k) == (is_main_thread(lines, process, k) and not is_lock_line(lines[k]))
     }
