@@ -281,6 +281,12 @@ fn write_frames(
 }
 
 fn restore_line(prefix: [u8], line: ResolvedLine, mapping: Mapping) -> Part {
+  claim if line.frame is some(frame) and not line.readings.is_empty() {
+    result is some(text) and text == rendering(prefix, frame, line.readings, mapping)
+  } else {
+    result is none
+  }
+
   if line.frame is some(frame) and not line.readings.is_empty() {
     render(prefix, frame, line.readings, mapping)
   } else {
