@@ -1,12 +1,7 @@
 # Notes
 
 ## Open questions about the spec
-The ticket on captures and hangs left these open. Each is built as its line says.
-- Is `Bank    : ` the same tag as `Bank: `? Yes, since logcat pads a short tag with spaces.
-- May a tag be empty? No. Such a line has no prefix, so it stays unchanged.
-- May several spaces stand between the date and the time? Yes, as between the other fields.
-- Do other apps' lines count toward the limit on cost? Yes, as unchanged text that names no class, since
-  they take memory too. So about 1.5 million lines of 100 bytes are too large, whoever wrote them.
+None.
 
 ## Rules that must always hold
 1. No part of a report is ever decoded with any mapping but its own build's.
@@ -26,12 +21,15 @@ The ticket on captures and hangs left these open. Each is built as its line says
 10. A report that's too large comes out whole and unchanged, and changes nothing about any other report.
 11. Apart from `Build:`, nothing below a crash's end changes a restored report's key or exception.
 12. In a restored capture or hang, lines that aren't the app's come out unchanged and in their places.
-    Apart from markers, `Format:`, `Build:` and the lines that end dumps, they have no effect on other
-    lines, the key or the exception.
+    Apart from markers, `Format:`, `Build:` with no prefix and the lines that end dumps, they have no
+    effect on the build, other lines, the key or the exception.
 13. A capture's crash has the same names, key and exception as when it's uploaded plain, however other
-    writers' lines fall among its own.
+    writers' lines fall among its own, unless they make its builds conflict.
 14. A hang has no exception, and never shares a key with a report that isn't in the hang format.
-15. No rule of captures or hangs applies to a report in neither format.
+15. No rule of captures or hangs applies to a report in neither format. A logged `Build:` is ordinary
+    text there, and in a hang.
+16. A capture that takes its build from the log has the same restored frames, key and exception as if
+    the backend had also added that build's line below `Format:`.
 
 ## Other rules
 Formats
@@ -45,7 +43,8 @@ Reports
 - What stands before a begin marker is read just as if the stream had ended there. So it's the open
   report's last line, or a line from outside any report, and may itself end in either marker.
 - A report with no end marker ends at the next report, or with the stream.
-- `Build:` has to start its line, anywhere in the report. A name that's empty or isn't UTF-8 is missing.
+- `Build:` has to start its line, or come straight after the app's prefix in a capture. It may stand
+  anywhere in the report. A name that's empty or isn't UTF-8 is missing, but conflicts with any other.
 - A `Build:` line with no line break after it has an empty name, so it conflicts with an earlier name.
 - A report with no build, or two different ones, passes through unchanged, with a status that says so.
 - A report's cost is counted before narrowing and before equal readings are merged, so one whose text
@@ -57,8 +56,13 @@ Reports
 
 Captures and hangs
 - A thread's number is compared as written, like the process's. A date and a time needn't be real ones.
-- A tag may have any bytes but `: `, even spaces or bytes that aren't UTF-8.
-- `Build:` behind a prefix names no build. A marker behind one is still a marker, whoever logged it.
+- Several spaces may stand between the date and the time, as between a prefix's other fields.
+- A tag may have any bytes but `: `, even spaces or bytes that aren't UTF-8. The spaces that pad it
+  don't count, so `Bank    : ` and `Bank: ` are one tag. A line with an empty tag has no prefix.
+- A logged `Build:` is still a line of its writer's, so it parts that writer's frames as any text does.
+- A marker behind a prefix is still a marker, whoever logged it.
+- Other apps' lines count toward the limit on cost. So about 1.5 million lines of 100 bytes are too
+  large, whoever wrote them.
 - A dump's first line is the app's, so frames of two dumps are never neighbors.
 - A lock line's indent is at least one space or tab. A blank line has nothing but white space.
 
