@@ -130,11 +130,6 @@ test "a format's line in any other form or place is ordinary text" {
 
 expect upload("Format: json 2\nBuild: 1", [npe, post]).key == plain_key
 
-test "a logged line names no build" {
-  expect capture([a + "Build: 2"]).status == :restored
-  expect upload("Format: logcat 4242", [a + "Build: 1"]).status == :build_missing
-}
-
 test "a frame keeps a prefix that isn't UTF-8, and its line ending" {
   prefix = concat(["01-07 10:00:00.123 1 1 E ", [0xff], ": "])
   (between, ending) = each(("\r\n", "\r\n"), ("\n", ""))

@@ -1,0 +1,136 @@
+// Captures that take their build from a line that the app logged.
+
+import ../retrace { Report, Status }
+import ./android { either, maybe_confirm, npe, only_confirm, plain_key, post, restored_post }
+import ./host { begin, end, run }
+
+const first_table = """
+  com.bank.Ledger -> a:
+      1:3:void post():40:42 -> a
+  com.bank.Screen -> s:
+      void confirm() -> a
+      # \{"id":"calls","methods":["com.bank.Ledger.post"]}
+      void cancel() -> a
+      # \{"id":"calls","methods":["com.bank.Ledger.undo"]}
+  """
+
+const second_table = """
+  com.bank.Cards -> a:
+      1:3:void freeze():10:12 -> a
+  """
+
+const a = "01-07 10:00:00.123  4242  4242 E AndroidRuntime: "
+const s = "01-07 09:58:12.004  4242  4242 I Bank    : "
+const t = "01-07 09:59:30.500  4242  4260 D Sync    : "
+const crash = "{a}FATAL EXCEPTION: main\n{a}{npe}\n{a}{post}"
+
+fn table_of(build: Str) -> Text? {
+  match build {
+    "1" => first_table
+    "2" => second_table
+    else => none
+  }
+}
+
+fn upload_of(lines: [Text]) -> Text { "{begin}{lines.join("\n")}\n{end}" }
+
+fn capture_of(lines: [Text]) -> Text { upload_of(["Format: logcat 4242", lines.join("\n")]) }
+
+fn report_of(upload: Str) -> Report { run(upload, table_of).report(0) }
+
+fn expect_no_build(upload: [u8], status: Status) {
+  outcome = run(upload, table_of)
+  expect outcome.asked.is_empty()
+  expect outcome.events == [:report(Report { status, build: none, original: upload, text: upload })]
+}
+
+fn expect_first_build(upload: Str) {
+  outcome = run(upload, table_of)
+  expect outcome.asked == ["1"]
+  expect outcome.report(0) == Report {
+    status: :restored,
+    build: "1",
+    original: upload.bytes,
+    text: upload.replace(post, restored_post).bytes,
+    key: plain_key,
+    exception: npe,
+  }
+}
+
+test "the app may log its build above or below the crash" {
+  expect_first_build(capture_of([s + "Build: 1", crash]))
+  expect_first_build(capture_of([crash, each(t, a) + "Build: 1"]))
+}
+
+test "each capture in a stream waits for the build that it logged" {
+  second = capture_of([s + "Build: 2", crash])
+  stream = capture_of([s + "Build: 1", crash]) + capture_of([crash, t + "Build: 1"]) + second
+  outcome = run(stream, table_of)
+  expect outcome.asked == ["1", "2"]
+  expect outcome.report(2).key == "0f26ca4be0b49e04c485d31479c50434"
+  expect outcome.report(2).text.utf8()
+    == second.replace(post, "\tat com.bank.Cards.freeze(Cards.java:10)")
+
+  skipped = run(stream, build => if build == "2" { none } else { table_of(build) })
+  expect skipped.report(2)
+    == Report { status: :mapping_skipped, build: "2", original: second.bytes, text: second.bytes }
+}
+
+test "a build that another writer logs within the crash parts no frames" {
+  report = report_of(capture_of([crash, t + "Build: 1", a + either]))
+  expect report.text.ends_with("{t}Build: 1\n{a}{only_confirm}\n{end}")
+  expect report.key == "c41b1d77a1cf136b8b8fde216f2740e3"
+}
+
+test "a build that the crash's writer logs parts its frames, as any text does" {
+  report = report_of(capture_of([crash, a + "Build: 1", a + either]))
+  expect report.text.contains(a + maybe_confirm) and report.key == plain_key
+}
+
+test "lines that agree name one build" {
+  upload = capture_of(["Build: 1", s + "Build:1", t + "Build:   1", crash])
+  expect_first_build(upload.replace("\n", each("\n", "\r\n")))
+}
+
+test "lines that differ conflict, whether they were logged or not" {
+  other = each("Build: 2", "Build:")
+  expect_no_build(capture_of(["Build: 1", s + other, crash]), :builds_conflict)
+  expect_no_build(capture_of([s + "Build: 1", crash, each(t, a, "") + other]), :builds_conflict)
+}
+
+test "a logged line needs Build: straight after its prefix, and then a name" {
+  line = each(
+    s + "Build:",
+    s + "App Build: 1",
+    s + " Build: 1",
+    s + "App: Build: 1",
+    "01-07 09:58:12.004  4242  4242 I Build: 1",
+    "01-07 09:58:12  4242  4242 I Bank    : Build: 1",
+  )
+  expect_no_build(capture_of([crash, line]), :build_missing)
+}
+
+test "a logged name that isn't UTF-8 is missing" {
+  expect_no_build(capture_of([s + "Build: ?", crash]).bytes.replace("?", [0xff]), :build_missing)
+}
+
+test "a logged build is ordinary text in a plain report or a hang" {
+  expect_no_build(upload_of([s + "Build: 1", npe, post]), :build_missing)
+  expect_no_build(upload_of(["Format: hang 4242", s + "Build: 1", npe, post]), :build_missing)
+  expect_first_build(upload_of(["Build: 1", s + "Build: 2", npe, post]))
+
+  hang = upload_of(["Format: hang 4242", "Build: 1", "----- pid 4242 at noon", s + "Build: 2"])
+  expect report_of(hang).status == :restored and report_of(hang).build == "1"
+}
+
+test "another process's build is never the report's, and conflicts with none" {
+  other = "01-07 09:58:12.004 {each("977", "424", "42420", "04242")}  4242 I Bank    : Build: 2"
+  expect_no_build(capture_of([other, crash]), :build_missing)
+  expect_first_build(capture_of([other, each(s, "") + "Build: 1", crash]))
+}
+
+test "a logged name that may have been cut off picks no mapping" {
+  cut = s + each("Build:", "Build: 1", "Build: 1\r")
+  expect_no_build(capture_of([crash]).replace(end, cut), :build_missing)
+  expect_no_build(capture_of([each(s, "") + "Build: 1", crash]).replace(end, cut), :builds_conflict)
+}
