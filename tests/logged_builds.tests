@@ -134,3 +134,64 @@ test "a logged name that may have been cut off picks no mapping" {
   expect_no_build(capture_of([crash]).replace(end, cut), :build_missing)
   expect_no_build(capture_of([each(s, "") + "Build: 1", crash]).replace(end, cut), :builds_conflict)
 }
+
+test "a capture that breaks off at any byte asks for no other build, and harms no other report" {
+  upload = capture_of([crash, s + "Build: 12"])
+  next = capture_of([s + "Build: 2", crash])
+  cut = upload.first_bytes(each(0..upload.size))
+  outcome = run(cut + next, table_of)
+  expect outcome.asked.join(" ") == if cut.contains("Build: 12\n") { "12 2" } else { "2" }
+  expect outcome.events.last() == :report(report_of(next))
+}
+
+table Source   | prefix: Str | is_the_apps: Bool {
+  crashed      | a           | true
+  other_tag    | s           | true
+  other_thread | t           | true
+  other_app    | "01-07 10:00:00.123   424  4242 E AndroidRuntime: " | false
+  backend      | ""          | false
+}
+
+table Said        | text: Str                        | build: Str? {
+  first_build     | "Build: 1"                       | "1"
+  padded_build    | "Build:\t1 \r"                   | "1"
+  second_build    | "Build:2"                        | "2"
+  no_name         | "Build:"                         | ""
+  indented_build  | " Build: 2"                      | none
+  fatal           | "FATAL EXCEPTION: main"          | none
+  exception       | npe                              | none
+  cause           | "Caused by: java.io.IOException" | none
+  frame           | post                             | none
+  ambiguous_frame | either                           | none
+}
+
+test "a drawn report reads as if the backend had added its build" (
+  above: [(Source, Said); 3],
+  below: [(Source, Said); 5],
+) {
+  format = each("logcat", "hang", "unknown")
+  var names = Set<Text>(), lines = List<Text>()
+  for (source, said) in above[..] + below[..] {
+    lines.push(source.prefix + said.text)
+    is_heard = source == :backend or (source.is_the_apps and format == "logcat")
+    if is_heard and said.build is some(name) { names.add(name) }
+  }
+
+  lines.insert(above.size, crash)
+  upload = upload_of(["Format: {format} 4242", lines.join("\n")])
+  match names.keys() {
+    [] | [""] => expect_no_build(upload, :build_missing)
+    [name] => {
+      header = "{begin}Format: {format} 4242\n"
+      longer_header = "{header}Build: {name}\n"
+      added = report_of(upload.replace(header, longer_header))
+      expect added.status == :restored and added.build == name
+      expect report_of(upload) == Report {
+        ..added,
+        original: upload.bytes,
+        text: added.text.replace(longer_header, header),
+      }
+    }
+    else => expect_no_build(upload, :builds_conflict)
+  }
+}
