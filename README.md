@@ -150,7 +150,8 @@ digits, and is compared as written. Only that process's lines are restored, or c
 exception. All others come out unchanged and in their places.
 
 **The process number is trusted.** If it's another app's, or the system gave it to another app or build
-during the capture, those frames are restored with this build's mapping, and get wrong names.
+during the capture, those frames are restored with this build's mapping, and get wrong names. A build
+that's logged under that number is taken for the app's.
 
 A capture with no crash, or a hang with no main thread, is still `restored`, but has no key or exception.
 
@@ -190,6 +191,39 @@ restored: build="4.1.0" key="4cccbd6de2e0321b35e9da2ea4890a7a" exception="com.ba
   Frames are neighbors if they're consecutive among their writer's lines.
 - The crash starts at the app's first line that begins `FATAL EXCEPTION:` after its prefix. Its key and
   exception are those of a plain report of that writer's lines from there on, without their prefixes.
+
+**A capture can take its build from the log.** This is sample/logged_build.txt:
+
+```
+=== crash report ===
+Format: logcat 4242
+01-07 09:58:12.004  4242  4242 I Bank    : Build: 4.1.0
+01-07 09:59:30.500   977   977 I Weather : Build: 4.2.0
+01-07 10:00:00.123  4242  4242 E AndroidRuntime: FATAL EXCEPTION: main
+01-07 10:00:00.123  4242  4242 E AndroidRuntime: a.b: 120.00 short
+01-07 10:00:00.124  4242  4242 E AndroidRuntime:     at a.a.a(SourceFile:2)
+=== end of report ===
+```
+
+In go/, `go run ./cmd/retrace ../sample/mappings < ../sample/logged_build.txt` prints:
+
+```
+=== crash report ===
+Format: logcat 4242
+01-07 09:58:12.004  4242  4242 I Bank    : Build: 4.1.0
+01-07 09:59:30.500   977   977 I Weather : Build: 4.2.0
+01-07 10:00:00.123  4242  4242 E AndroidRuntime: FATAL EXCEPTION: main
+01-07 10:00:00.123  4242  4242 E AndroidRuntime: a.b: 120.00 short
+01-07 10:00:00.124  4242  4242 E AndroidRuntime:     at com.bank.Ledger.post(Ledger.kt:41)
+=== end of report ===
+restored: build="4.1.0" key="977a7ce253c417cf0f92a0fe5c47b78a" exception="com.bank.NoFundsException"
+```
+
+- `Build:` has to come straight after a prefix with the app's process number. The thread, the letter and the
+  tag don't matter, and the line may stand anywhere. It's then read like a `Build:` line with no prefix.
+- Neither kind of line outranks the other. If any two differ, the status is `builds conflict` and there's no
+  key. So the app mustn't log anything else that begins `Build:`, even as a line of an exception's message.
+- Another process's logged `Build:` is ordinary text. So is any logged `Build:` in a plain report or a hang.
 
 **A hang** has a *dump* of the threads of each process. This is sample/hang.txt:
 

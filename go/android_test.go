@@ -64,3 +64,9 @@ func TestALongTagCostsMuchOnlyIfItIsTheApps(t *testing.T) {
 		t.Errorf("got the status %q and the key %q, want the report restored and unchanged", got.Status, got.Key)
 	}
 }
+
+func TestACaptureThatIsTooLargeKeepsItsLoggedBuild(t *testing.T) {
+	frames := strings.Repeat(logged("4242", "4242", "AndroidRuntime", wideFrame), 2000)
+	report := reportWith("Format: logcat 4242\n" + frames + logged("4242", "4260", "Bank", "Build: 1"))
+	expectTooLarge(t, open(t, ""), wideClass("N:N:void mN() -> a\n"), report)
+}

@@ -35,7 +35,7 @@ func TestTheSampleIsRestored(t *testing.T) {
 
 func TestTheReadmeShowsWhatEachFormatsSamplePrints(t *testing.T) {
 	readme := readSample(t, "../README.md")
-	for _, name := range []string{"capture.txt", "hang.txt"} {
+	for _, name := range []string{"capture.txt", "logged_build.txt", "hang.txt"} {
 		input := readSample(t, name)
 		for _, block := range []string{input, restore(t, input)} {
 			if !strings.Contains(readme, "```\n"+block+"```\n") {
