@@ -273,6 +273,11 @@ These are proved for all input. Each says where its proof stops.
   `Build:` lines name, and only if each of those has its line break. Such a report waits for that
   mapping, and is restored unless you skip it or it's too large. Any other comes out unchanged, with no
   key or exception, and with the status that says why. Which mapping is dropped to make room is only tested.
+- **Logged builds.** A `Build:` line is one that begins that way, or, in a capture alone, has it straight after
+  a prefix with the app's process number. No other line names a build or causes a conflict. If a capture names
+  its build, adding that build's line below `Format:` doesn't change its build, nor its key or exception if
+  both are restored. The added line has a cost, so it can make a capture too large. That the restored frames
+  are the same is only tested, and so is recognizing a `Format:` line or a prefix.
 - **Too large.** Whether a report is too large depends only on its own bytes and its mapping. It then
   comes out whole and unchanged, every mapping stays loaded, and the rest of the stream stays as it was.
   That the cost follows the table above, and that it bounds time and memory, are only tested.

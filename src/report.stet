@@ -1,10 +1,12 @@
 // Restores one whole report.
 
+part proofs/report
+
 import ./format { Format, format_of }
 import ./frame { Frame }
 import ./grouping { ResolvedLine, Summary, summarize, summarize_hang }
 import ./layout { Layout, Passage, layout_of }
-import ./layout_spec { ascends_below, is_read, is_the_apps }
+import ./layout_spec { ascends_below, crashed_by, is_logged_crash, is_read, is_the_apps, writer_at }
 import ./mapping { Entry, LineNumber, Mapping }
 import ./prefix { Prefix, prefix_size }
 import ./render { names, names_every_call, render, rendering }
@@ -107,6 +109,7 @@ pub fn restore(report: [u8], mapping: Mapping) -> Restored {
       }
   }
 
+  claim layout_of(report.split_inclusive('\n')) returns _
   claim resolve_lines(laid_out, laid_out.passages.crash, mapping) returns _
   claim result.summary == summary_of(
     resolve_lines(laid_out, laid_out.passages.crash, mapping),
@@ -158,6 +161,33 @@ pub proof fn only_the_crash_counts(a: [u8], b: [u8], mapping: Mapping) {
     prove every i, line in ours { line.readings == theirs[i].readings }
     prove identical(ours, theirs)
   }
+}
+
+// A capture that names its build gains nothing by a line of the backend's below `Format:`.
+pub proof fn adding_the_build_changes_no_key(a: [u8], b: [u8], mapping: Mapping) {
+  spec lines = a.split_inclusive('\n')
+  spec longer = b.split_inclusive('\n')
+
+  require format_of(lines) is :logcat(_), build_of(a) == :named(mapping.build)
+  require has_added_build(longer, lines), build_on(longer[2], :plain) == mapping.build
+
+  claim build_of(b) == build_of(a)
+  claim restore(a, mapping).summary == restore(b, mapping).summary
+
+  added_build_agrees(longer, lines, mapping.build)
+  if layout_of(lines) returns _ and layout_of(longer) returns _ {
+    added_build_keeps_the_crash(longer, lines)
+    only_the_crash_counts(a, b, mapping)
+  }
+}
+
+spec fn has_added_build(longer: [[u8]], lines: [[u8]]) -> Bool {
+  lines.size >= 2
+    and longer.size == lines.size + 1
+    and longer[2].starts_with("Build:")
+    and every at, line in lines {
+      longer[if at < 2 { at } else { at + 1 }] == line
+    }
 }
 
 spec fn crash_text(layout: Layout) -> [[u8]] {
