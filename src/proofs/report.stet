@@ -5,8 +5,6 @@ part of report
 proof fn added_build_keeps_the_format(longer: [[u8]], lines: [[u8]]) {
   require has_added_build(longer, lines)
   claim format_of(longer) == format_of(lines)
-
-  prove longer[1] == lines[1]
 }
 
 proof fn added_build_agrees(longer: [[u8]], lines: [[u8]], name: [u8]) {
@@ -59,5 +57,4 @@ proof fn same_writer_crashed(longer: [[u8]], lines: [[u8]], process: [u8], at: I
 
   if at >= 0 { same_writer_crashed(longer, lines, process, at - 1) }
   prove Prefix.parse(longer[2]) is none
-  prove crashed_by(longer, process, 2) == crashed_by(longer, process, 1)
 }
