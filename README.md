@@ -268,52 +268,59 @@ restored: build="4.2.0" key="48618e2fd41e6818620ab92809c96201" exception=""
 - A hang has no exception, and never shares a key with a report in another format.
 
 ## What's proved and what's tested
-These are proved for all input. Each says where its proof stops.
-- **Builds.** A report is only restored with a mapping that was supplied for the build that all its
-  `Build:` lines name, and only if each of those has its line break. Such a report waits for that
-  mapping, and is restored unless you skip it or it's too large. Any other comes out unchanged, with no
-  key or exception, and with the status that says why. Which mapping is dropped to make room is only tested.
-- **Logged builds.** A `Build:` line is one that begins that way, or, in a capture alone, has it straight after
-  a prefix with the app's process number. No other line names a build or causes a conflict. If a capture names
-  its build, adding that build's line below `Format:` doesn't change its build, nor its key or exception if
-  both are restored. The added line has a cost, so it can make a capture too large. That the restored frames
-  are the same is only tested, and so is recognizing a `Format:` line or a prefix.
+These are proved for all input, with two gaps that they share:
+- The proofs say nothing of memory or time. They assume that memory doesn't run out, and `ErrOutOfMemory`
+  loses every report that the Restorer held. Nothing limits the memory that a mapping takes.
+- Reading a mapping is only tested, and so is recognizing a `Format:` line, a prefix or a lock line. The
+  proofs start from what was read.
+
+Each rule says where else its proof stops.
+- **Builds.** A report is only restored with a mapping that was supplied for its build. All its `Build:`
+  lines have to name that build, and end in a line break. Such a report waits for that mapping, and is
+  restored unless you skip it or it's too large. Any other report comes out unchanged, with no key or
+  exception, and with the status that says why. Which mapping is dropped to make room is only tested.
+- **Logged builds.** A line names a build only if it begins with `Build:`, or if it's in a capture and has
+  `Build:` straight after the app's prefix. If a capture names its build, you can add the same build below
+  `Format:` without changing its build, key or exception. That holds unless the added line makes it too
+  large. That its restored frames stay the same is only tested.
 - **Too large.** Whether a report is too large depends only on its own bytes and its mapping. It then
   comes out whole and unchanged, every mapping stays loaded, and the rest of the stream stays as it was.
-  That the cost follows the table above, and that it bounds time and memory, are only tested.
-- **Where reports end.** Every report starts with a begin marker. Nothing crosses a begin marker, or
-  the end of an end marker's line, wherever an upload broke off. A report with no other marker in it
-  comes out in one piece. The pieces are the same however the stream is cut into chunks, and whenever
-  you call `Next`. A restored report depends only on its own bytes and its mapping.
+  That the cost follows the table above is only tested.
+- **Where reports end.** Every report starts with a begin marker. It never runs on past the next one, or
+  past an end marker's line, wherever an upload broke off. A marker counts at the end of any line, even one
+  that another app logged. A report with no other marker in it comes out in one piece. The pieces are the
+  same however the stream is cut into chunks, and whenever you call `Next`. A restored report depends only
+  on its own bytes and its mapping.
 - **Pauses.** Every byte that's pushed is either still held or has been handed out once, in order, as
   a line or as a report's original. A pause, a skip or a refused mapping doesn't change that.
-- **Other text.** A line of the app's is taken for a frame just if it's written as src/frame_spec.stet says,
-  after its prefix in a capture. In a plain report, all lines are the app's. In a restored report, every
-  other line is unchanged and in its place, and so is a frame of an unmapped class.
-- **Captures and hangs.** The app's lines, a capture's crash and a hang's main thread are those that
-  src/layout_spec.stet gives. All the app's lines but lock lines are read, in order, and each writer's apart
-  from the others'. Each call that a frame becomes has that frame's prefix. A restored report has a key just
-  if it's plain, or has a crash or a main thread. Only the text of that crash or thread, without prefixes,
-  the format and the mapping decide the key and the exception. A hang has no exception, and its key is made
-  from its main thread's top five calls. Recognizing a `Format:` line, a prefix or a lock line is only tested.
-  So is that a logged crash has the same names, key and exception as a plain one, that other apps' lines make
-  no difference to which readings are shown, and that a hang's key differs from every crash's.
-- **Names.** The text of a frame has every reading that its short names, its line, the lists of calls
-  and an outline's frame leave possible, each with its inlined calls in order. Each name comes from an
-  entry with the frame's short names, or is the frame's own if there's none. The proof starts from the
-  entries that were read, and reading a mapping is only tested. So are file names, the exact source
-  line, and that impossible readings are dropped. Where neighbors contradict the lists of calls, it's
-  proved that each keeps a reading, and only tested that it keeps them all.
-- **Keys.** A crash's key and exception are made from readable names alone, as src/grouping_spec.stet says.
-  Two crashes share them, whatever their mappings, if their lines are of the same kinds, give the same
-  counted calls, and name the same classes, each with a dot in both or in neither. A frame's source lines
-  and the order of its readings don't count. Lines below a crash's end add nothing, though it's only
-  tested that they can't narrow a frame above it. Reading an exception's class, a heading, a `Suppressed:`,
-  an unrecognized frame or a `... 3 more` from a line, telling which methods are the compiler's, and the
-  exact JSON that's hashed are only tested. So is that inlining makes no difference to a key if each
-  frame has one reading. A frame with no line may get more readings from inlining, and so another key.
-- **Damage.** No report or mapping makes the library panic or loop forever. The proof says nothing of
-  memory or time. Nothing limits what a mapping takes.
+- **Other text.** In a restored report, only the app's frames of mapped classes change. Every other line is
+  unchanged and in its place. src/frame_spec.stet says exactly which text is a frame.
+- **Captures and hangs.** The app's lines, a capture's crash and a hang's main thread are picked as described
+  above (src/layout_spec.stet). Each writer's lines are read in order, apart from the others'. Each call that
+  a frame becomes has that frame's prefix. A restored report has a key just if it's plain, or has a crash or
+  a main thread. Only the text of that crash or thread, without prefixes, decides the key and the exception,
+  given the format and the mapping. A hang has no exception, and its key comes from its main thread's top five
+  calls. Three things are only tested: that a logged crash has the same names, key and exception as a plain
+  one, that other apps' lines don't change which readings are shown, and that no hang has a crash's key.
+- **Names.** A frame shows every reading that its short names, its line and its neighbors leave possible,
+  each with its inlined calls in order. Each name comes from an entry with the frame's short names. If
+  there's no such entry, the method keeps its name. That impossible readings are dropped is only tested,
+  and so are file names and exact source lines. Where neighbors contradict the lists of calls, it's proved
+  that each frame keeps a reading, and only tested that it keeps them all.
+- **Keys.** A crash's key is made from its exception, its causes and the top five calls of each
+  (src/grouping_spec.stet). Two crashes that read alike, line by line, share a key and an exception in any
+  build. Source lines and the order of a frame's readings don't count. A class has to be written with a dot
+  in both crashes, or in neither. Lines below a crash's end add nothing, though it's only tested that they
+  can't narrow a frame above it.
+
+  **It isn't proved that messages stay out of a key or an exception, or that different crashes get different
+  keys.** Telling which lines name a class, or end a stack or a crash, is only tested. REVIEWS.md has messages
+  that are misread, so that their text becomes the exception or a whole stack is left out of the key.
+
+  Also only tested are which methods are the compiler's, the exact JSON that's hashed, and that inlining
+  doesn't change a key. Inlining can change it if a frame has several readings or no line, or if R8 wrote a
+  `rewriteFrame` comment.
+- **Damage.** No report or mapping makes the library panic or loop forever.
 
 The Go package is only tested. test/hosts.sh runs its tests, which include damaged input and a 100 MB
 mapping. slow/limit.sh restores reports that are just within the limit on cost, and the gate doesn't run
