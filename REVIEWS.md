@@ -75,3 +75,83 @@ Each was tried, follows the written rules, and could hurt a user. Some were acce
    name of an exception.
 10. **One bad mapping stops the sample command.** It exits with 1, and later reports of good builds don't come
     out. A backend that calls `Run` has to `Skip` that build itself.
+
+## 2027-01-08, second review, at 94072ad
+Two more bugs were found, one in the limit on cost and one in reading a mapping. Those above weren't tried
+again, and the numbers go on from theirs.
+
+Tried, through the Go package and its command: about 170 reports near the limit on cost, by their readings,
+inlined calls, indent and causes; a mapping with each line break lost in turn; broken, repeated and deeply
+nested comments; outlines; short names that aren't ASCII; frames of other vendors' code; Android's other
+headers and prefixes; 500,000 markers on one line; empty and odd arguments from Go; `Run` resumed after
+failing reads and writes; and leaks over 200,000 reports and 30,000 Restorers. As before, every mapping and
+capture was written by hand. Reports, POST, UNDO and the class `com.bank.Ledger` are as above, and NPE is
+`java.lang.NullPointerException`.
+
+### Bug 3. A report of 23 KB closes the Restorer, and the reports after it are lost
+Input: add the class `com.bank.PayScreen -> w:`, with 200 ranges of ten inlined calls each. That's the line
+`N:N:void XN():7 -> a` for each N from 1 to 200, and within it each letter X from `a` to `j`. The mapping
+has 59 KB. Send three reports, with the default limit on memory:
+
+1. NPE, POST
+2. NPE, and then 2,300 lines of `at w.a()`, each after a tab
+3. NPE, POST
+
+Right: all three come out, and the second is `restored` or `too large`. README.md says that a report of up to
+1 MB comes out within a few seconds and 1 GiB. None of its three exceptions applies: the limit wasn't
+lowered, the upload is small, and the names are short and plain.
+
+Got: only the first came out. `Run` returned `ErrOutOfMemory`, and the command exited with 1. The same went
+for 2,200 and 2,400 frames, while 2,000 were `restored` and 2,450 were `too large`. With a limit of 1,200 MiB,
+the 2,300 were restored.
+
+It also happened with six calls to a range, and with a report of 5 KB against 2,000 ranges. It took short
+frames with no line, and 38 tries with `(Unknown Source)` didn't show it. So it's more likely to be sent on
+purpose than by accident. Unlike gap 1, a limit on the size of uploads doesn't prevent it.
+
+### Bug 4. A mapping that lost the line break after a comment is accepted, and gives wrong names
+Input: NPE, POST, with this mapping, whose second line should be two:
+
+    com.bank.Ledger -> a:
+    # {"id":"sourceFile","fileName":"Ledger.kt"}    1:3:void post():40:42 -> a
+        4:6:void undo():50:52 -> a
+
+Right: the mapping is refused at line 2. NOTES.md says that a line is bad if another entry has run into it,
+and a line break that's lost after a class, a field or a method is refused.
+
+Got: the crash in `post` is `restored` as `at com.bank.Ledger.undo(Ledger.java)`, with `undo`'s key and no
+warning. A class's line can be lost in the same way, as when a build adds a list of calls with no line break:
+
+    com.bank.Ledger -> a:
+        1:3:void post():40:42 -> a
+        # {"id":"calls","methods":[]}com.bank.Cards -> b:
+        7:9:void freeze():10:12 -> a
+
+Then `at b.a(SourceFile:7)` stays unreadable, and `at a.a(SourceFile)` gets a second reading,
+`com.bank.Ledger.freeze`, which doesn't exist.
+
+NOTES.md also says that a comment that isn't JSON is skipped, and tests/mapping_model.tests leaves this case
+out on purpose. If the owner wants that rule to win, NOTES.md and README.md need to warn of it.
+
+### More gaps for the owner to decide
+Each was tried, follows the written rules, and could hurt a user.
+
+11. **Other vendors' frames get the bank's names.** Play services and WebView run in the app's process, with
+    short names of their own. `at a.a(chromium-TrichromeWebViewGoogle.aab-stable-1:1)` is read as a frame of
+    `Ledger`. It counts for the key, and the text that showed whose frame it was is replaced.
+12. **A report that broke off looks whole.** NPE, POST, UNDO, cut within UNDO, was `restored` with the key of
+    NPE, POST, which is another crash's. No field of the event says that the end marker was missing.
+13. **A report can be `restored` though none of it was understood.** With ` ~[app:1]` after each frame, as
+    Logback writes, POST and UNDO stayed unreadable and shared one key. A capture with years or microseconds
+    in its prefixes came out unchanged with no key, just like one that has no crash.
+14. **A bundled library can use up a key's five calls.** Below five calls of `androidx`, which the mapping
+    lists like the bank's own, POST and UNDO got one key.
+15. **Two more ways for one crash to get a new key.** A lambda's body counts with its number, so
+    `lambda$onCreate$0` and `lambda$onCreate$1` differ. An outline counts too, unless it has one of the
+    compiler's names or its method is marked `synthesized`. A mark on its class isn't enough.
+16. **A typo in a list of calls can hide the true name.** An entry had two lists, and the second ended in
+    `,]`. That one was skipped as not JSON, so the first was taken as complete and the true reading was dropped.
+17. **A hang with Android's own header isn't restored.** Its line `Build: google/oriole/...` gave
+    `builds conflict`, though it stood outside the app's dump. The backend has to remove that line.
+18. **A Kotlin file's name can be replaced by one that doesn't exist.** With no `sourceFile` comment, a frame
+    of `UtilsKt` that said `Utils.kt` came out as `UtilsKt.java`.
