@@ -152,3 +152,21 @@ func TestNoStageOfRestoringGrowsWithoutLimit(t *testing.T) {
 		})
 	}
 }
+
+// A frame of w.a with no line has 200 readings of ten calls each.
+func TestShortFramesOfManyInlinedCallsLoseNoOtherReports(t *testing.T) {
+	var calls string
+	for letter := 'a'; letter <= 'j'; letter++ {
+		calls += fmt.Sprintf("N:N:void %cN():7 -> a\n", letter)
+	}
+	classes := "com.bank.PayScreen -> w:\n" + numbered(calls, 200)
+	for _, frames := range []int{2000, 2200, 2300, 2400, 2450} {
+		t.Run(fmt.Sprint(frames), func(t *testing.T) {
+			report := crashWith(strings.Repeat("\tat w.a()\n", frames))
+			got := betweenPlainReports(t, open(t, ""), classes, report)
+			if got.Status != Restored && (got.Status != TooLarge || got.Text != report) {
+				t.Errorf("got the status %q, want the report restored, or unchanged and too large", got.Status)
+			}
+		})
+	}
+}
