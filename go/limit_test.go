@@ -3,37 +3,22 @@
 package retrace
 
 import (
-	"errors"
+	"fmt"
+	"maps"
 	"math"
+	"math/rand/v2"
+	"slices"
 	"strings"
 	"testing"
 	"time"
 )
 
-// isTooLarge allows little memory, so that it needn't wait for a report to be restored.
-func isTooLarge(t *testing.T, classes, report string) bool {
-	r := open(t, report)
-	defer r.Close()
-	r.LimitReportMemory(32 << 20)
-	expectError(t, r.Supply("1", []byte(classes)), nil)
-	event, err := r.Next()
-	if !errors.Is(err, ErrOutOfMemory) {
-		expectError(t, err, nil)
-	}
-	return event.Status == TooLarge
-}
-
 func TestAReportJustWithinTheLimitFitsInMemoryAndTime(t *testing.T) {
 	for stage, s := range swellings() {
 		t.Run(stage, func(t *testing.T) {
-			within, beyond := 1, s.partsInAMegabyte()
-			for beyond > within+1+within/50 {
-				middle := max(within+1, int(math.Sqrt(float64(within*beyond))))
-				if isTooLarge(t, s.classes, s.report(middle)) {
-					beyond = middle
-				} else {
-					within = middle
-				}
+			within := largest(func(parts int) bool { return !isTooLarge(t, s.classes, s.report(parts)) })
+			if within == 0 {
+				t.Fatal("even one part is too large")
 			}
 
 			start := time.Now()
@@ -48,4 +33,24 @@ func TestAReportJustWithinTheLimitFitsInMemoryAndTime(t *testing.T) {
 func TestTheLongestCaptureAndHangJustWithinTheLimit(t *testing.T) {
 	expectAllRestored(t, reportIn("logcat", numbered(logged("4242", "N", "T", post), 1_500_000)))
 	expectAllRestored(t, reportIn("hang", "----- pid 4242 at noon\n\"main\" tid=1\n"+strings.Repeat(post, 2_000_000)))
+}
+
+func oneOf(random *rand.Rand, choices ...string) string { return choices[random.IntN(len(choices))] }
+
+// Most sizes are drawn small, since a cost buys the most memory when it's spent on one thing.
+func TestDrawnShapesJustWithinTheLimitFitInMemory(t *testing.T) {
+	for seed := range uint64(40) {
+		t.Run(fmt.Sprint(seed), func(t *testing.T) {
+			random := rand.New(rand.NewPCG(seed, 0))
+			s := shape{
+				filler: oneOf(random, "x", "x", `"`, `\`), isMarked: random.IntN(2) == 0,
+				format: oneOf(random, "", "", "logcat", "hang"), hasCauses: random.IntN(2) == 0,
+			}
+			names := slices.Sorted(maps.Keys(s.sizes()))
+			for range 3 {
+				*s.sizes()[oneOf(random, names...)] = int(math.Pow(64, random.Float64()))
+			}
+			expectRestoredAtTheLimit(t, s, oneOf(random, names...))
+		})
+	}
 }
