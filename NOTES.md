@@ -30,6 +30,8 @@ None.
     text there, and in a hang.
 16. A capture that takes its build from the log has the same restored frames, key and exception as if
     the backend had also added that build's line below `Format:`.
+17. With the default limit on memory, a report of up to 1 MB never loses another report, apart from
+    README.md's case of names made of control characters.
 
 ## Other rules
 Formats

@@ -59,9 +59,14 @@ exception. The stream goes on. The cost depends only on the report and its mappi
 |-|-|
 | line | 70. If it stays unchanged, add its size (at least 48), and that of any class that it names as an exception would |
 | call, inlined or not, in each entry that a frame's line picks | the sizes of its name, its file and the frame's line, and at least 48 |
-| entry that's picked in a run of neighbors, if a frame of that run picks several | 16 and the name's size, for its method and for each in its list of calls |
+| call in a frame that picks several entries, or at a position in a call of an outline | 16 more |
+| entry that's picked in a run of neighbors, if a frame of that run picks several | the size of its method's name, and 16 and the name's size for each in its list of calls |
 | frame whose short names have over 5,000 entries | 4 for each entry |
 | position in a call of an outline | 4 for each entry with the frame's short names, and the calls there, as above |
+| report | what its widest frame's *width* has above a million. That's 100 and the name's size, for each of the frame's calls |
+
+In the first two rows, a name's quotes and backslashes count twice, and a name of over 100 bytes costs a
+quarter of its size more.
 
 In a capture, a line's size includes its prefix, so each call pays for the prefix that it's printed with.
 A line that isn't the app's stays unchanged, and names no class.
@@ -323,8 +328,9 @@ Each rule says where else its proof stops.
 - **Damage.** No report or mapping makes the library panic or loop forever.
 
 The Go package is only tested. test/hosts.sh runs its tests, which include damaged input and a 100 MB
-mapping. slow/limit.sh restores reports that are just within the limit on cost, and the gate doesn't run
-it. The number that you pass to `New` is checked at run time.
+mapping. **That a report fits in 1 GiB is only tested,** by reports that are just within the limit on
+cost. The gate runs four of the hungriest kinds, and slow/limit.sh runs many more, most of them drawn.
+The number that you pass to `New` is checked at run time.
 
 Streams, mappings, narrowing, keys, captures and hangs are also compared with plain models, and one of those
 prints a drawn crash in two drawn builds. tests/stored_keys.tests has keys that mustn't change. The mappings,

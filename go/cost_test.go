@@ -119,17 +119,17 @@ func (s swelling) partsInAMegabyte() int { return 1_000_000 / len(s.part) }
 // swellings has one for each kind of work in restoring. Several never have a large text.
 func swellings() map[string]swelling {
 	wide, long := wideClass("N:N:void mN() -> a\n"), strings.Repeat("x", 20_000)
-	callOfOutline := func(position string) string {
+	callOfOutline := func(position string, count int) string {
 		return "5000:5000:void pay() -> a\n" + `# {"id":"com.android.tools.r8.outlineCallsite","positions":{` +
-			numbered(position+",", 2000) + `"0":1}}` + "\n"
+			numbered(position+",", count) + `"0":1}}` + "\n"
 	}
 	return map[string]swelling{
 		"search":         {classes: "W -> w:\n" + numbered("N:N:void m() -> a\n", 100_000), part: "at w.a(:1)\n"},
 		"candidates":     {classes: wideClass("N:N:void m() -> a\n"), part: "at w.a()\n"},
 		"readings":       {classes: wide, part: "at w.a()\n"},
 		"marks":          {classes: wide + `# {"id":"com.android.tools.r8.synthesized"}`, part: "at w.a()\n"},
-		"outlines":       {classes: wide + callOfOutline(`"N":N`), part: "at w.a(:5000)\n"},
-		"stray outlines": {classes: wide + callOfOutline(`"N":0`), part: "at w.a(:5000)\n"},
+		"outlines":       {classes: wide + callOfOutline(`"N":N`, 2000), part: "at w.a(:5000)\n"},
+		"stray outlines": {classes: wide + callOfOutline(`"N":0`, 200), part: "at w.a(:5000)\n"},
 		"inlined calls":  {classes: wideClass("1:1:void post():7 -> a\n"), part: "at w.a(:1)\n"},
 		"lists of calls": {classes: wide + "void m() -> b\n" + listOfCalls(100_000), part: "at w.b()\n", after: wideFrame},
 		"indent":         {classes: wide, part: " ", after: wideFrame},

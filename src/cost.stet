@@ -2,6 +2,9 @@
 //
 // The numbers were chosen so that a unit of cost takes up to about 4 bytes of memory. If restoring
 // gets a new kind of work, count it here, and add a report that swells by it to go/cost_test.go.
+//
+// That memory includes a list's spare room. A block of up to 1 KB may be rounded up by half, and
+// still counts after it's freed. So run slow/limit.sh after any change in what restoring allocates.
 
 import ./frame { Frame }
 import ./grouping { class_named_on }
@@ -15,13 +18,23 @@ pub const max_cost = 250_000_000
 
 const line_cost = 70
 const min_text_cost = 48
-const narrowed_name_cost = 16
+const label_cost = 16
+const copied_call_cost = 100
+const listed_call_cost = 16
 const searched_entry_cost = 4
 
 // A frame's line pays for searching this many, so that a frame in a long method is still ordinary.
 const max_free_entries = 5000
 
-type Budget { left: Size }
+// A key makes several copies of a name. The rest of a call's cost covers them up to this size.
+const max_ordinary_name = 100
+
+// A frame's calls are copied several times as they're merged and sorted, and its *width* is the
+// cost of that. The next frame uses the same memory, so only the widest pays, for what exceeds
+// this.
+const free_width = 1_000_000
+
+type Budget { left: Size, frame_width: Size = 0, paid_width: Size = free_width }
 type OverBudget {}
 
 // This stops counting at the limit, so that it's never costly itself.
@@ -85,7 +98,7 @@ fn Budget.spend_on_line(edit self, line: Line, mapping: Mapping) -> List<read En
 
   frame = line.frame() else {
     @spend_on_text(line.size())
-    if class_named_on(line.text, mapping) is some(name) { @spend(name.size) }
+    if class_named_on(line.text, mapping) is some(name) { @spend(name_cost(name)) }
     return []
   }
 
@@ -94,6 +107,7 @@ fn Budget.spend_on_line(edit self, line: Line, mapping: Mapping) -> List<read En
     return []
   }
 
+  @frame_width = 0
   entries = entries_of(frame, mapping)
   if entries.is_empty() {
     @spend_on_call("{class.name}.{frame.method}", frame, line, mapping)
@@ -104,11 +118,13 @@ fn Budget.spend_on_line(edit self, line: Line, mapping: Mapping) -> List<read En
   picked = candidates(entries, frame.line)
   for entry in picked {
     @spend_on_calls(entry, frame, line, mapping)
+    if picked.size > 1 { @spend_on_labels(entry) }
     if not calls_outline(entry, frame) { continue }
     for position in entry.outlined_lines {
       @spend(searched_entry_cost * entries.size)
       for replaced in candidates(entries, position.in_caller) {
         @spend_on_calls(replaced, frame, line, mapping)
+        @spend_on_labels(replaced)
       }
     }
   }
@@ -122,14 +138,32 @@ fn Budget.spend_on_calls(edit self, entry: Entry, frame: Frame, line: Line, mapp
 
 // Each call repeats parts of its frame's line, such as the prefix and the indent.
 fn Budget.spend_on_call(edit self, name: Str, frame: Frame, line: Line, mapping: Mapping) {
-  @spend_on_text(name.size + source_file(name, frame, mapping).size + line.size())
+  @widen_frame(copied_call_cost + name.size)
+  @spend_on_text(name_cost(name) + source_file(name, frame, mapping).size + line.size())
 }
+
+fn Budget.widen_frame(edit self, width: Size) {
+  @frame_width = Size.of(@frame_width + width) else fail OverBudget {}
+  if @frame_width > @paid_width {
+    @spend(@frame_width - @paid_width)
+    @paid_width = @frame_width
+  }
+}
+
+// A key is made from JSON, which writes a quote or a backslash as two bytes.
+fn name_cost(name: Str) -> Size {
+  escapes = name.bytes.count(byte => byte is '"' | '\\')
+  name.size + escapes + if name.size > max_ordinary_name { name.size / 4 } else { 0 }
+}
+
+// Where there are several readings, each call has a label such as "[1 of 2] ".
+fn Budget.spend_on_labels(edit self, entry: Entry) { @spend(label_cost * entry.origins.size) }
 
 fn Budget.spend_on_text(edit self, size: Size) { @spend(max(size, min_text_cost)) }
 
 fn Budget.spend_on_narrowing(edit self, entry: Entry) {
-  @spend(narrowed_name_cost + entry.method().size)
+  @spend(entry.method().size)
   if entry.callees is some(methods) {
-    for method in methods { @spend(narrowed_name_cost + method.size) }
+    for method in methods { @spend(listed_call_cost + method.size) }
   }
 }

@@ -33,20 +33,39 @@ test "a call costs its name, its file and its frame's line, and at least 48" {
 
 test "narrowing costs something just in a run that has an ambiguous frame" {
   placed = 70 + 2 * 48
-  narrowed_post = (16 + 8) + (16 + 8) + (16 + 5)
-  ambiguous = 70 + 4 * 48 + narrowed_post + (16 + 8) + (16 + 7)
+  narrowed_post = 8 + (16 + 8) + (16 + 5)
+  ambiguous = 70 + 4 * (48 + 16) + narrowed_post + 8 + 7
   expect_cost("at a.a(:1)\nat a.a()\nat a.a(:1)", ambiguous + 2 * (placed + narrowed_post))
   expect_cost("at a.a(:1)\n\nat a.a()\n\nat a.a(:1)", ambiguous + 2 * (placed + 70 + 48))
 }
 
 test "a call of an outline costs a search and the calls for each position" {
-  expect_cost("at a.a(:9)", 70 + 48 + (4 * 3 + 2 * 48) + (4 * 3 + 48))
+  expect_cost("at a.a(:9)", 70 + 48 + (4 * 3 + 2 * (48 + 16)) + (4 * 3 + 48 + 16))
 }
 
 test "a search of up to 5,000 entries is free" {
   contents = "App -> a:\n1:1:void post() -> a\n" + "void undo() -> a\n".repeat(4999)
   expect_cost("at a.a(:1)", 70 + 48, contents)
   expect_cost("at a.a(:1)", 70 + 48 + 4 * 5001, contents + "void undo() -> a\n")
+}
+
+test "a name costs more for its quotes and backslashes, and if it has over 100 bytes" {
+  (name, cost) = each<(Text, Size)>(
+    ("A." + "x".repeat(98), 100),
+    ("A." + "x".repeat(99), 101 + 25),
+    ("A." + `"\x`.repeat(20), 62 + 40),
+  )
+  contents = "{name} -> a:\nvoid {name}() -> a\n"
+  expect_cost("at a.a()", 70 + cost + 6 + 8, contents)
+  expect_cost("a\n", 70 + 48 + cost, contents)
+}
+
+test "only the widest frame pays for its width, and only above a million" {
+  contents = "App -> a:\n"
+    + "1:1:void post():1 -> a\n".repeat(10_000)
+    + "2:2:void post():1 -> a\n".repeat(12_000)
+  report = each("at a.a(:1)\nat a.a(:2)", "at a.a(:2)\nat a.a(:1)")
+  expect_cost(report, 2 * 70 + 22_000 * 48 + (12_000 * (100 + 8) - 1_000_000), contents)
 }
 
 const capture = "=== crash report ===\nFormat: logcat 1\n"
@@ -73,8 +92,8 @@ test "a line that isn't the app's costs only its size" {
 
 test "a run of neighbors is paid for writer by writer" {
   placed = 70 + (9 + 8 + 111) + (8 + 8 + 111)
-  narrowed_post = (16 + 8) + (16 + 8) + (16 + 5)
-  ambiguous = 70 + (9 + 8 + 8 + 7) + 4 * (8 + 109) + narrowed_post + (16 + 8) + (16 + 7)
+  narrowed_post = 8 + (16 + 8) + (16 + 5)
+  ambiguous = 70 + (9 + 8 + 8 + 7) + 4 * (8 + 109 + 16) + narrowed_post + 8 + 7
   lines =
     "{prefix(1, 1)}at a.a(:1)\n{prefix(1, 2)}at a.a(:1)\n".repeat(2) + "{prefix(1, 1)}at a.a()\n"
   expect_cost(capture + lines, header_cost + 4 * placed + ambiguous + 2 * narrowed_post)
@@ -82,8 +101,8 @@ test "a run of neighbors is paid for writer by writer" {
 
 test "in a hang, a run of neighbors goes past lock lines, which cost their size" {
   hang = "=== crash report ===\nFormat: hang 1\nat a.a()\n----- pid 1 at noon\n"
-  narrowed_post = (16 + 8) + (16 + 8) + (16 + 5)
-  apart = 5 * (70 + 48) + (70 + 2 * 48) + (70 + 4 * 48 + narrowed_post + (16 + 8) + (16 + 7))
+  narrowed_post = 8 + (16 + 8) + (16 + 5)
+  apart = 5 * (70 + 48) + (70 + 2 * 48) + (70 + 4 * (48 + 16) + narrowed_post + 8 + 7)
   expect_cost("{hang}at a.a(:1)\n  - locked\nat a.a()", apart + narrowed_post)
   expect_cost("{hang}at a.a(:1)\n  native\nat a.a()", apart)
   expect_cost("{hang}at b.run(Native method)", 4 * (70 + 48) + 70 + 42 + 13 + 23)

@@ -37,6 +37,7 @@ pub fn render(prefix: [u8], frame: Frame, readings: [Reading], mapping: Mapping)
   }
 
   text.extend(frame.ending)
+  text.shrink_to_fit()  // It's kept until the whole report is written, and half of it may be spare.
   text
 }
 

@@ -214,7 +214,11 @@ fn join(lines: [[u8]], parts: [Part]) -> List<u8> {
   require parts.size == lines.size
   claim result == joined(lines, parts)
 
-  var text = List<u8>()
+  // A text that grew line by line could take twice the memory.
+  var text = List<u8>(), size: i128 = 0
+  for at, line in lines { size += parts[at]?.size else line.size }
+  if Size.of(size) is some(room) { text.reserve_exact(room) }
+
   for at, line in lines {
     if parts[at] is some(part) { text.extend(part) } else { text.extend(line) }
   }
