@@ -171,12 +171,22 @@ test "a table that has lost a parenthesis or a line break is refused" (classes: 
   contents = table_of(classes) + "# The end.\n"
   lines = contents.split_inclusive('\n').filter(line => not line.is_blank())
   for at, line in lines {
-    // A comment may hold anything, so what it swallows can't be noticed.
-    if line.has('#') { continue }
+    // Any other comment may hold anything, so what it swallows can't be noticed.
+    if line.has('#') and not line.contains("# \{") { continue }
     for lost in ["(", ")", "\n"] {
       if not line.contains(lost) { continue }
       damaged = lines[..at].join("") + line.replace(lost, "") + lines[at + 1..].join("")
       expect Mapping.parse("1", damaged) fails InvalidMapping.bad_line(at + 1)
     }
+  }
+}
+
+test "a table that has lost the end of any object is refused" (classes: [Class; 2], choice: u16) {
+  lines = table_of(classes).lines().map(line => copy line)
+  for at, line in lines {
+    (indent, some(rest)) = line.cut_text("# \{") else continue
+    cut = "{indent}# \{{rest[..choice % rest.size]}"
+    damaged = lines[..at] + [cut] + lines[at + 1..]
+    expect Mapping.parse("1", damaged.join("\n")) fails InvalidMapping.bad_line(at + 1)
   }
 }
