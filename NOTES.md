@@ -77,7 +77,7 @@ Mappings
   inlined caller. That line may be written `:13` or `:13:13`. Any other entry is an alternative to it.
 - Of R8's comments, only `sourceFile`, `outline`, `outlineCallsite` and `synthesized` are used. So
   `rewriteFrame` removes no frame, and the compiler's own methods stay in the text.
-- A comment that isn't JSON is skipped. One of a known kind whose fields are wrong is a bad line.
+- A comment of a known kind is a bad line if its fields are wrong, or if it repeats a field's name.
 - An `outline` mark covers every entry with the same short name and the same compiled method's name.
 - A `synthesized` mark belongs to the method on the line above, not counting comments and blank lines.
   In that class's part of the mapping, it covers each line with the same method, return type and

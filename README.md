@@ -102,6 +102,10 @@ If several readings of a frame remain possible, each line says which one it belo
 **A mapping** is the mapping.txt of R8 or ProGuard. **The backend has to check that it arrived whole.**
 One that was cut off is only refused if its last line is bad, and may otherwise give wrong names.
 
+A comment that begins with `{`, after any white space, has to be one whole JSON object with only white space
+after it, or the mapping is refused. Objects of unknown kinds and all other comments are skipped. **Those
+other comments can swallow a line unnoticed,** if the line break after one is lost.
+
 Neighboring frames narrow a frame in two ways:
 
 - The frame of an R8 *outline*, which is code that several methods had in common, tells which part

@@ -182,15 +182,27 @@ fn Reader.read_method(edit self, description: Str, short_name: Str) {
   @previous_method = short_name
 }
 
-// R8 puts further facts in comments, as JSON objects. Those that aren't known here are skipped.
+// R8 puts further facts in comments, as JSON objects. Those that aren't known here are skipped. One
+// that isn't whole, or has text after it, may have lost a fact or swallowed the next line.
 fn Reader.read_comment(edit self, comment: Str) {
   if not comment.starts_with(`{`) { return }
-  document = json.parse(comment) catch _ { return }
-  @read_fact(document.root()) catch json.Error(_) { fail BadLine {} }
+
+  var repeats_a_name = false
+  document = json.parse(comment) catch _ {
+    repeats_a_name = true
+    options = json.Options { allow_duplicates: true, keep_deeper_raw: true }
+    json.parse_with(comment, options) catch _ { fail BadLine {} }
+  }
+
+  // JSON lets an object repeat a name, but there's no telling which of the values is meant.
+  is_known = @read_fact(document.root()) catch json.Error(_) { fail BadLine {} }
+  if is_known and repeats_a_name { fail BadLine {} }
 }
 
-fn Reader.read_fact(edit self, fact: json.Node) {
-  match fact.at("id").as_text() else return {
+// Returns whether the fact is of a known kind.
+fn Reader.read_fact(edit self, fact: json.Node) -> Bool {
+  id = fact.at("id").as_text() else return false
+  match id {
     "sourceFile" => {
       name = copy @current_class().name
       @source_files[name] = fact.at("fileName").text()
@@ -213,8 +225,10 @@ fn Reader.read_fact(edit self, fact: json.Node) {
         @with_current_entry((edit entry) => entry.outlined_lines.push(position))
       }
     }
-    else => {}
+    else => return false
   }
+
+  true
 }
 
 fn Reader.current_class(self) -> edit Class fails BadLine {

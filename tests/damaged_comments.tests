@@ -33,6 +33,7 @@ test "a comment that isn't one whole object is a bad line" {
     `# {"id":"calls","methods":["x.Y.z",]}`,
     `# {"id":"cal`,
     `#{id: calls}`,
+    `# {"id":"calls","methods":["x.Y.z"],"methods":[]}`,
     `# {"id":"new.kind"} {"id":"new.kind"}`,
     " #\t\{",
   )

@@ -35,7 +35,7 @@ table text_of(filler: Filler) -> Str {
   :comment         => "# void gone() -> a\n"
   :unknown_fact    => "# \{\"id\":\"com.android.tools.r8.rewriteFrame\"}\n"
   :fact_without_id => "# \{\"methods\":[]}\n"
-  :not_json        => "# \{id: calls}\n"
+  :not_json        => "# see \{id: calls}\n"
 }
 
 fn fact(id: Str, rest: Str = "") -> Text { "  # \{\"id\":\"{id}\"{rest}}\n" }
