@@ -131,6 +131,8 @@ fn is_named_as_exception(class: Str) -> Bool {
 
 // Java ends a cause's stack with a line such as "... 3 more", which may be all that it has.
 fn is_elision(line: [u8]) -> Bool {
+  claim result == spells_elision(line.trim())
+
   line.trim().starts_with("... ") and line.trim().ends_with(" more")
 }
 

@@ -11,7 +11,7 @@ spec type Meaning =
   | unrecognized_frame
   | cause(Name?)
   | suppressed
-  | elision
+  | elision(Mention?)
   | heading(Mention?)
   | text(Mention?)
 
@@ -46,7 +46,16 @@ spec fn meaning_of(line: ResolvedLine, mapping: Mapping) -> Meaning {
 
   if is_suppressed(line.bytes) { return :suppressed }
   if is_heading(line.bytes) { return :heading(mention_on(line, mapping)) }
-  if is_elision(line.bytes) { :elision } else { :text(mention_on(line, mapping)) }
+  if is_elision(line.bytes) { return :elision(mention_on(line, mapping)) }
+  :text(mention_on(line, mapping))
+}
+
+// Java's own form, such as "... 3 more".
+spec fn spells_elision(text: [u8]) -> Bool {
+  text.size > "...  more".size
+    and text.starts_with("... ")
+    and text.ends_with(" more")
+    and every at in "... ".size..text.size - " more".size { text[at] is '0'..='9' }
 }
 
 spec fn mention_on(line: ResolvedLine, mapping: Mapping) -> Mention? {
@@ -100,12 +109,8 @@ spec fn Crash.with_line(self, line: Meaning) -> Crash {
       has_begun: @has_begun,
     }
     :suppressed => Crash { ..self, has_ended: true, is_searching: false }
-    :elision => Crash {
-      ..self,
-      has_ended: true,
-      is_searching: @is_searching and not has_ending(@last.exception),
-    }
-    :heading(mention) | :text(mention) => {
+    :elision(_) if not @earlier.is_empty() => Crash { ..self, has_ended: true }
+    :elision(mention) | :heading(mention) | :text(mention) => {
       if not @last.frames.is_empty() { return Crash { ..self, has_ended: true } }
       if @is_searching and mention is some(named) { @with_mention(named) } else { self }
     }
