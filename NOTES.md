@@ -107,7 +107,6 @@ Keys
   with the compiler's names. Such a name may stand before a `/`, as in `x.Y$$Lambda$1/0x80.run`.
 - An ambiguous frame counts as the set of its readings, so it doesn't group with any one of them.
   A reading that has only the compiler's methods is in that set, as an empty one.
-- The search for the exception goes no further than the first frame, `Caused by:` or `Suppressed:`. It
-  goes past a `... 3 more` only if no class so far ends in `Exception` or `Error`.
+- The search for the exception goes no further than the first frame, `Caused by:` or `Suppressed:`.
 - Any recognized frame lets a heading below it end the crash, even a suppressed exception's.
 - A class's name with neither a colon nor a line break after it may have been cut off, so it names nothing.

@@ -125,6 +125,10 @@ takes the last with such an ending, or else the last class named. The text can't
   without it, such as `java.lang.Throwable`. A header with a dot, such as `a.b: 7`, can win over any.
 - If the exception lacks the dot or the ending, a later line of its message that names a class can win.
 
+**A stack** that has frames ends at any ordinary text. Below an unindented `Caused by: `, Java's `... 3 more`
+also ends an empty one. That's `... `, one or more digits and ` more`, apart from white space around it.
+Anywhere else, or in any other form, such a line is ordinary text.
+
 **Other stacks** are restored, but don't count for the key or the exception. An indented line that begins
 `Suppressed: ` ends the stack above it, even an empty one, and a later unindented `Caused by:` still counts.
 A thread's *heading* is an unindented line that begins `Exception in thread "`, or that begins `Thread `

@@ -83,6 +83,7 @@ fn sections_of(lines: [ResolvedLine], mapping: Mapping) -> List<Section> {
 
     prove crash_of(meanings_of(lines, mapping)[..done + 1])
       == crash.with_line(meaning_of(line, mapping))
+    is_cause = sections.size > 1
     edit section = sections[sections.size - 1]
     if line.frame is not none {
       if is_in_stack { section.frames.push(line) }
@@ -100,9 +101,8 @@ fn sections_of(lines: [ResolvedLine], mapping: Mapping) -> List<Section> {
     } else if has_begun and is_heading(line.bytes) {
       proof end_is_final(meanings_of(lines, mapping), done + 1)
       break
-    } else if not section.frames.is_empty() or is_elision(line.bytes) {
+    } else if not section.frames.is_empty() or (is_cause and is_elision(line.bytes)) {
       is_in_stack = false
-      if is_named_as_exception(section.exception else "") { is_searching = false }
     } else if is_searching {
       has_begun = section.consider(without_thread(line.bytes), mapping)
       is_searching = not has_begun
@@ -133,7 +133,8 @@ fn is_named_as_exception(class: Str) -> Bool {
 fn is_elision(line: [u8]) -> Bool {
   claim result == spells_elision(line.trim())
 
-  line.trim().starts_with("... ") and line.trim().ends_with(" more")
+  rest = line.trim().strip_prefix("... ") else return false
+  rest.strip_suffix(" more") is some(count) and is_number(count)
 }
 
 fn is_suppressed(line: [u8]) -> Bool {
@@ -252,6 +253,7 @@ fn is_compilers_name(name: Str) -> Bool {
 
 // javac numbers the methods by which a nested class reaches private members, as in "access$000".
 fn is_accessor(method: Str) -> Bool {
-  number = method.strip_prefix("access$") else return false
-  not number.is_empty() and number.bytes.all(byte => byte.is_digit())
+  method.strip_prefix("access$") is some(number) and is_number(number)
 }
+
+fn is_number(text: [u8]) -> Bool { not text.is_empty() and text.all(byte => byte.is_digit()) }

@@ -41,7 +41,7 @@ test "if no name ends like an exception's, the last is taken" {
 }
 
 test "a class that's named below the stack isn't taken" {
-  expect crash(["xy", each(post, "\t... 3 more"), npe]).exception == "com.bank.LimitException"
+  expect crash(["xy", post, npe]).exception == "com.bank.LimitException"
 }
 
 test "crashes that differ below an unrecognized frame have different keys" {

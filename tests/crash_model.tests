@@ -140,9 +140,9 @@ fn is_ended_by_heading(crash: Crash, printer: Printer) -> Bool {
     or stacks.any(stack => stack is some(own) and not own.methods.is_empty())
 }
 
-fn counted_methods(thrown: Thrown, below: [Method]) -> List<Method> {
-  is_open =
-    thrown.stack.methods.is_empty() and not thrown.stack.is_elided and thrown.suppressed is none
+fn counted_methods(thrown: Thrown, is_cause: Bool, below: [Method]) -> List<Method> {
+  is_shortened = is_cause and thrown.stack.is_elided
+  is_open = thrown.stack.methods.is_empty() and not is_shortened and thrown.suppressed is none
   if is_open { below } else { thrown.stack.methods }
 }
 
@@ -166,7 +166,7 @@ fn expected_key(crash: Crash, printer: Printer) -> Text {
   var chain = List<Text>()
   for at, thrown in [crash.first] + crash.causes {
     exception = if at == 0 { first_exception } else { thrown.stack.class.readable }
-    methods = counted_methods(thrown, if at == crash.causes.size { below } else { [] })
+    methods = counted_methods(thrown, at > 0, if at == crash.causes.size { below } else { [] })
     written = methods.filter(method => method is :post | :undo | :audit)
     counted = if written.is_empty() {
       methods.filter(method => method != :wrapper)
