@@ -52,3 +52,31 @@ test "no other line like it takes frames out of a key" (picks: List<Pick>, is_pa
   expect crash([npe, cause, line, undo]).key
     == if is_javas { crash([npe, cause]).key } else { crash([npe, cause, undo]).key }
 }
+
+test "a line of a message that only ends like a class's name isn't the exception" {
+  line = each("payee=J.Smith", "/sdcard/statement.PDF", "2027.PDF")
+  declined = crash(["e.g: declined", line, post])
+  expect declined.exception == "com.bank.PaymentDeclined"
+  expect declined.key == "bba7fe10326bb8162fd5fe872bd5a677"
+
+  over = crash(["xy: over", "reason=java.io.IOException", post])
+  expect over.exception == "com.bank.LimitException"
+  expect over.key == "c3b08b4abc32b3f11609c21bc6d5b89c"
+}
+
+test "a Kotlin data class that prints its fields names no class" {
+  report = crash(["PaymentFailed(payee=J.Smith)", post])
+  expect report.exception is none and report.key == "e2a19c261a15ec33eaa4a1b75380504a"
+}
+
+expect crash([npe, post, "Caused by: Failed(payee=J.Smith)"]).key
+  == crash([npe, post, "Caused by: unknown"]).key
+
+test "a class's name may have digits, dollars, underscores and any letter" {
+  report = crash(["x.y2.Zähler$Bad_1: no", post])
+  expect report.exception == "x.y2.Zähler$Bad_1"
+  expect report.key == "0e39450f587d9622eb224569155c405a"
+}
+
+// README.md warns of this.
+expect crash(["e.g: declined", "J.Smith", post]).exception == "J.Smith"
