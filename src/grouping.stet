@@ -35,6 +35,7 @@ type Section { exception: Text? = none, frames: List<read ResolvedLine> = [] }
 
 pub fn summarize(lines: [ResolvedLine], mapping: Mapping) -> Summary {
   claim result.key.size == 32
+  claim if result.exception is some(name) { is_class(name, mapping) }
   claim any chain: List<Thrown> {
     describes(chain, crash_of(meanings_of(lines, mapping)).stacks())
       and result.key == codec.hex(sha256.sha256(json.encode(chain))[..16])
@@ -67,6 +68,7 @@ fn key_from(encoded: Str) -> Text { codec.hex(sha256.sha256(encoded)[..16]) }
 // stacks of other threads, which differ between occurrences of one crash.
 fn sections_of(lines: [ResolvedLine], mapping: Mapping) -> List<Section> {
   claim result.size > 0
+  claim if result[0].exception is some(name) { is_class(name, mapping) }
   claim stacks_in(result) == crash_of(meanings_of(lines, mapping)).stacks()
 
   var sections: List<Section> = [Section {}], is_in_stack = true, is_searching = true
@@ -156,6 +158,8 @@ fn without_thread(line: [u8]) -> [u8] {
 // "java.lang.Error", so that a header such as "Device: Pixel" or "os.name: Linux" isn't taken for
 // one.
 fn exception_in(line: [u8], mapping: Mapping) -> Text? {
+  claim if result is some(class) { is_class(class, mapping) }
+
   // No bytes that a cut took off this line could have made it name another class.
   claim every lost: List<u8> {
     if result is not none and not line.ends_with("\n") {

@@ -64,6 +64,23 @@ spec fn mention_on(line: ResolvedLine, mapping: Mapping) -> Mention? {
   Mention { class, has_dot: text.cut(':').0.has('.') }
 }
 
+pub spec fn is_class(name: [u8], mapping: Mapping) -> Bool {
+  spells_class(name) or any short_name: Text {
+    mapping.classes.get(short_name) is some(class) and class.name == name
+  }
+}
+
+// Two or more parts with single dots between them, of which the last begins with a capital.
+spec fn spells_class(name: [u8]) -> Bool {
+  name.find_last('.') is some(last_dot)
+    and name.get(last_dot + 1) is some('A'..='Z')
+    and every at, byte in name {
+      begins_part = at == 0 or name[at - 1] == '.'
+      byte is 'a'..='z' | 'A'..='Z' | '_' | '$' | 0x80..=0xff
+        or (not begins_part and byte is '0'..='9' | '.')
+    }
+}
+
 spec fn calls_on(line: ResolvedLine) -> Calls {
   Calls { mapped: counted(line.readings), unmapped: unmapped_call(line) }
 }

@@ -4,7 +4,7 @@ part proofs/report
 
 import ./format { Format, format_of }
 import ./frame { Frame }
-import ./grouping { ResolvedLine, Summary, summarize, summarize_hang }
+import ./grouping { ResolvedLine, Summary, is_class, summarize, summarize_hang }
 import ./layout { Layout, Passage, layout_of }
 import ./layout_spec { ascends_below, crashed_by, is_logged_crash, is_read, is_the_apps, writer_at }
 import ./mapping { Entry, LineNumber, Mapping }
@@ -108,6 +108,9 @@ pub fn restore(report: [u8], mapping: Mapping) -> Restored {
         restores_frames(laid_out, passage, parts, mapping)
       }
   }
+
+  // An exception may be logged, so no other text of a report can become one.
+  claim if result.summary?.exception is some(name) { is_class(name, mapping) }
 
   claim layout_of(report.split_inclusive('\n')) returns _
   claim resolve_lines(laid_out, laid_out.passages.crash, mapping) returns _
