@@ -32,6 +32,7 @@ None.
     the backend had also added that build's line below `Format:`.
 17. With the default limit on memory, a report of up to 1 MB never loses another report, apart from
     README.md's case of names made of control characters.
+18. An exception is always a class of the mapping, or text with the shape of a class's name.
 
 ## Other rules
 Formats

@@ -124,6 +124,11 @@ takes the last with such an ending, or else the last class named. The text can't
 - If `id` is the short name of a class with that ending, the header `id: 7` still wins over an exception
   without it, such as `java.lang.Throwable`. A header with a dot, such as `a.b: 7`, can win over any.
 - If the exception lacks the dot or the ending, a later line of its message that names a class can win.
+- **Text such as `J.Smith`, alone on a line, still passes for a class.** So does `J.Smith: 5`.
+
+For the exception and for a cause, text that isn't a short name in the mapping names a class only if it's two
+or more parts joined by single dots. A part has one or more letters, digits, `_` or `$`, and doesn't begin with
+a digit. Any character outside ASCII counts as a letter. The last part has to begin with `A` to `Z`.
 
 **A stack** that has frames ends at any ordinary text. Below an unindented `Caused by: `, Java's `... 3 more`
 also ends an empty one. That's `... `, one or more digits and ` more`, apart from white space around it.
@@ -327,12 +332,14 @@ Each rule says where else its proof stops.
   can't narrow a frame above it.
 
   **It isn't proved that messages stay out of a key or an exception, or that different crashes get different
-  keys.** Telling which lines name a class, or end a stack or a crash, is only tested. REVIEWS.md has messages
-  that are misread, so that their text becomes the exception or a whole stack is left out of the key.
+  keys.** It's proved which text has the shape of a class's name, and just where `... 3 more` ends a stack.
+  Finding the name within a line is only tested, and so is recognizing a heading or `Suppressed:`. Gap 6 in
+  REVIEWS.md has messages that leave a whole stack out of the key.
 
   Also only tested are which methods are the compiler's, the exact JSON that's hashed, and that inlining
   doesn't change a key. Inlining can change it if a frame has several readings or no line, or if R8 wrote a
   `rewriteFrame` comment.
+- **Exceptions.** An exception is always a class of the mapping, or text with the shape of a class's name.
 - **Damage.** No report or mapping makes the library panic or loop forever.
 
 The Go package is only tested. test/hosts.sh runs its tests, which include damaged input and a 100 MB

@@ -172,9 +172,21 @@ fn exception_in(line: [u8], mapping: Mapping) -> Text? {
 
   name = try head.trim().utf8()
   if mapping.classes.get(name) is some(class) { return class.name }
+  if looks_like_class(name) { name } else { none }
+}
 
-  simple_name = try name.cut_last('.').1
-  if simple_name.get(0) is some('A'..='Z') and not name.has(' ') { name } else { none }
+// Any character outside ASCII counts as a letter.
+fn looks_like_class(name: [u8]) -> Bool {
+  claim result == spells_class(name)
+
+  var is_within_part = false
+  for byte in name {
+    can_begin_part = byte.is_letter() or byte is '_' | '$' or byte >= 0x80
+    if not (can_begin_part or (is_within_part and byte is '0'..='9' | '.')) { return false }
+    is_within_part = byte != '.'
+  }
+
+  name.cut_last('.').1 is some(['A'..='Z', ..])
 }
 
 // The platform's frames vary with its version, so they count only in a stack with none of the

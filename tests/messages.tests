@@ -80,3 +80,32 @@ test "a class's name may have digits, dollars, underscores and any letter" {
 
 // README.md warns of this.
 expect crash(["e.g: declined", "J.Smith", post]).exception == "J.Smith"
+
+// Only the first five can be parts of a class's name.
+const parts: List<Text> = [
+  "A",
+  "Zed$9",
+  "z_0",
+  "$",
+  "ü",
+  "",
+  "9A",
+  "A=b",
+  "A\tb",
+  "A/b",
+  "A@",
+  "A[",
+  "A`",
+  "A\{",
+  "A\u{7f}",
+]
+
+test "text names a class just if each of its parts can" {
+  chosen = List.filled_by(each(1..=3), _ => each(0..parts.size))
+  text = chosen.map(at => parts[at]).join(".")
+  is_name = chosen.size > 1 and chosen.all(at => at < 5) and chosen.last() is some(0 | 1)
+
+  report = crash(["{text}: no", post, "Caused by: {text}"])
+  expect report.exception == if is_name { some(text) } else { none }
+  expect is_name or report.key == crash([post, "Caused by: unknown"]).key
+}
