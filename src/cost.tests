@@ -25,6 +25,10 @@ test "a line that stays costs its size, at least 48, and the size of any class t
   expect_cost(each("b: 7\n", "Caused by: b\n", `Exception in thread "io" b:`), 70 + 48 + 38)
 }
 
+test "another vendor's frame costs what a line that stays does" {
+  expect_cost("at a.a(chromium-)\n", 70 + 48)
+}
+
 test "a call costs its name, its file and its frame's line, and at least 48" {
   expect_cost("at b.run()\n", 70 + 42 + 17 + 11)
   expect_cost("    at c.run()\n", 70 + 42 + 6 + 15)

@@ -44,3 +44,9 @@ pub spec fn spells_location(location: [u8], file: [u8], line: u32?) -> Bool {
     and (every byte in number { byte is '0'..='9' })
     and value_of_digits(number, 10) == value
 }
+
+// The text in the frame's parentheses begins as WebView's or Play services' does.
+pub spec fn is_a_vendors(frame: Frame) -> Bool {
+  "chromium-".bytes.is_prefix_of(frame.file)
+    or ":com.google.android.gms".bytes.is_prefix_of(frame.file)
+}

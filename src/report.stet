@@ -4,6 +4,7 @@ part proofs/report
 
 import ./format { Format, format_of }
 import ./frame { Frame }
+import ./frame_spec { is_a_vendors }
 import ./grouping { ResolvedLine, Summary, is_class, summarize, summarize_hang }
 import ./layout { Layout, Passage, layout_of }
 import ./layout_spec { ascends_below, crashed_by, is_logged_crash, is_read, is_the_apps, writer_at }
@@ -249,7 +250,8 @@ spec fn restores_frames(layout: Layout, passage: Passage, parts: [Part], mapping
     }
 }
 
-// A frame of a mapped class gives way to its readings, and any other stays as it is.
+// A frame of a mapped class gives way to its readings, and any other stays as it is. So does
+// another vendor's, whatever the mapping lists.
 spec fn restores_frame(
   part: Part,
   prefix: [u8],
@@ -259,7 +261,7 @@ spec fn restores_frame(
 ) -> Bool {
   require 0 <= at < frames.size
 
-  if frames[at] is some(frame) and mapping.classes.has(frame.class) {
+  if frames[at] is some(frame) and mapping.classes.has(frame.class) and not is_a_vendors(frame) {
     part is some(text)
       and names_all_possible(text, at, frames, mapping)
       and any readings: List<Reading> {

@@ -3,6 +3,7 @@
 part resolve_spec
 
 import ./frame { Frame }
+import ./frame_spec { is_a_vendors }
 import ./mapping { Entry, LineNumber, Mapping, Origin, OutlinedLine }
 import ./narrow { Candidates, are_linked, is_possible, narrow_stacks }
 

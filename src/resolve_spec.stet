@@ -67,9 +67,10 @@ pub spec fn leads_to(
   }
 }
 
-// The entries that have a frame's short names.
+// The entries that have a frame's short names. Another vendor's frame has none.
 pub spec fn listed(line: Frame?, mapping: Mapping) -> [Entry] {
   if line is some(frame)
+      and not is_a_vendors(frame)
       and mapping.classes.get(frame.class) is some(class)
       and class.methods.get(frame.method) is some(entries) {
     entries
@@ -105,6 +106,7 @@ pub spec fn shows_all_possible(
 
 pub spec fn are_from_mapping(readings: [Reading], line: Frame?, mapping: Mapping) -> Bool {
   frame = line else return readings.is_empty()
+  if is_a_vendors(frame) { return readings.is_empty() }
   class = mapping.classes.get(frame.class) else return readings.is_empty()
   if listed(frame, mapping).is_empty() {
     return readings is [[call]]

@@ -1,6 +1,10 @@
 // Frames of WebView and Play services, whose short names may be the same as the app's.
 
-import ./android { body_of, capture, hang, npe, plain, plain_key, post, restored_post }
+import ../retrace { Report }
+import ./android {
+  body_of, call_of_outline, capture, either, hang, npe, outline, plain, plain_key, post,
+  restored_post, undo,
+}
 
 const web = "\tat a.b(chromium-TrichromeWebViewGoogle.aab-stable-1:4)"
 const play = "\tat a.b(:com.google.android.gms@201817:4)"
@@ -40,4 +44,38 @@ test "any other location is the app's, even that of a library that's built into 
   )
   report = plain([npe, "\tat a.a({location})"])
   expect report.key == plain_key and body_of(report) == [npe, restored_post]
+}
+
+type Format = uploaded | captured | hung
+
+fn report_in(format: Format, stack: [Text]) -> Report {
+  match format {
+    :uploaded => plain(stack)
+    :captured => capture(logged([fatal]) + logged(stack))
+    :hung => hang(main_thread + stack)
+  }
+}
+
+const frames: List<Text> = [post, undo, either, outline, call_of_outline, "\tat a.unlisted(:1)"]
+
+type Pick = Int where 0 <= it < 6
+
+table Vendor    | location: Str {
+  web_view      | "chromium-"
+  play_services | ":com.google.android.gms"
+}
+
+test "a vendor's frame reads like one of an unmapped class" (
+  drawn: List<(Pick, Vendor?)>,
+  format: Format,
+) {
+  var theirs: List<Text> = [post], unmapped: List<Text> = [post]
+  for (pick, vendor) in drawn {
+    line = frames[pick].replace("(", "({vendor?.location else ""}")
+    theirs.push(line)
+    unmapped.push(if vendor is none { line } else { line.replace("at ", "at unmapped.") })
+  }
+
+  (report, expected) = (report_in(format, theirs), report_in(format, unmapped))
+  expect report.text == expected.text.replace("unmapped.", "") and report.key == expected.key
 }
