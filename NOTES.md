@@ -33,6 +33,7 @@ None.
 17. With the default limit on memory, a report of up to 1 MB never loses another report, apart from
     README.md's case of names made of control characters.
 18. An exception is always a class of the mapping, or text with the shape of a class's name.
+19. A frame of WebView or Play services comes out unchanged, whatever the mapping lists.
 
 ## Other rules
 Formats
@@ -55,7 +56,7 @@ Reports
 - A frame outside any report passes through unchanged.
 - A frame has to be alone on its line, apart from the app's prefix in a capture. One with other text
   before or after it isn't recognized. Nor is a line with a second `(`, such as a frame that broke off
-  where another one begins.
+  where another one begins. That goes for the two vendors' frames too, so such a line never counts for a key.
 
 Captures and hangs
 - A thread's number is compared as written, like the process's. A date and a time needn't be real ones.

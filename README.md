@@ -99,6 +99,11 @@ If several readings of a frame remain possible, each line says which one it belo
     [1 of 2] at com.bank.PayScreen.confirm(PayScreen.java)
     [2 of 2] at com.bank.PayScreen.cancel(PayScreen.java)
 
+**WebView and Play services** run in the app's process, with short names of their own. If the text in a frame's
+parentheses begins with `chromium-` or `:com.google.android.gms`, it's treated as a frame of an unmapped class,
+in every format. So it comes out unchanged, narrows no neighbor, and counts for a key only in a stack where no
+mapped call does. **Only these two vendors are told apart,** and any other's frames can get the app's names.
+
 **A mapping** is the mapping.txt of R8 or ProGuard. **The backend has to check that it arrived whole.**
 One that was cut off is only refused if its last line is bad, and may otherwise give wrong names.
 
@@ -312,7 +317,8 @@ Each rule says where else its proof stops.
 - **Pauses.** Every byte that's pushed is either still held or has been handed out once, in order, as
   a line or as a report's original. A pause, a skip or a refused mapping doesn't change that.
 - **Other text.** In a restored report, only the app's frames of mapped classes change. Every other line is
-  unchanged and in its place. src/frame_spec.stet says exactly which text is a frame.
+  unchanged and in its place. That includes a frame of WebView or Play services, whatever the mapping lists.
+  src/frame_spec.stet says exactly which text is a frame, and which frames are theirs.
 - **Captures and hangs.** The app's lines, a capture's crash and a hang's main thread are picked as described
   above (src/layout_spec.stet). Each writer's lines are read in order, apart from the others'. Each call that
   a frame becomes has that frame's prefix. A restored report has a key just if it's plain, or has a crash or

@@ -102,7 +102,7 @@ fn Budget.spend_on_line(edit self, line: Line, mapping: Mapping) -> List<read En
     return []
   }
 
-  class = mapping.classes.get(frame.class) else {
+  class = frame.class_in(mapping) else {
     @spend_on_text(line.size())
     return []
   }

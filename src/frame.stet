@@ -1,7 +1,7 @@
 // Recognizes a line of a stack trace, such as "\tat a.b.c(SourceFile:12)".
 
 import ./frame_spec { path_of, spells, spells_location, spells_path }
-import ./mapping { LineNumber, parse_line_number }
+import ./mapping { Class, LineNumber, Mapping, parse_line_number }
 
 pub data Frame {
   indent: Str,
@@ -40,6 +40,15 @@ pub fn Frame.parse(bytes: [u8]) -> Frame? {
   is_native = file == "Native Method"
   ending = text[content.size..]
   Frame { indent, module_prefix, class, method, file, line, is_native, ending }
+}
+
+// WebView and Play services run in the app's process with short names of their own, so their frames
+// are in no class of the app's mapping.
+pub fn Frame.class_in(self, mapping: Mapping) -> read Class? {
+  from mapping
+
+  if @file.starts_with("chromium-") or @file.starts_with(":com.google.android.gms") { return none }
+  mapping.classes.get(@class)
 }
 
 pub fn without_indent(line: [u8]) -> [u8] { line[line.skip(0, spaces)..] }

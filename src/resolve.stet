@@ -74,13 +74,13 @@ pub fn entries_of(frame: Frame, mapping: Mapping) -> [Entry] {
   from mapping
   claim result == listed(frame, mapping)
 
-  class = mapping.classes.get(frame.class) else return []
+  class = frame.class_in(mapping) else return []
   class.methods.get(frame.method) else []
 }
 
 // A mapping leaves out the methods that kept their names and their lines.
 fn with_class_restored(frame: Frame, mapping: Mapping) -> List<Reading> {
-  class = mapping.classes.get(frame.class) else return []
+  class = frame.class_in(mapping) else return []
   [[Call { name: "{class.name}.{frame.method}", line: frame.line }]]
 }
 
