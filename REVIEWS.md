@@ -1,4 +1,6 @@
 # Reviews
+Bugs 1 to 4 and gap 11 have since been fixed, and gap 16's mapping is now refused. The owner settled the other
+gaps as built.
 
 ## 2027-01-08, at 74ff1df
 Two bugs were found, both in keys and exceptions. No fault was found in restored text, builds or pauses.
