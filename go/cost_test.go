@@ -89,10 +89,10 @@ func TestListsOfCallsCannotHoldUpTheStream(t *testing.T) {
 }
 
 func TestAStackOverflowKeepsAllItsReadings(t *testing.T) {
-	report := crashWith(strings.Repeat(wideFrame, 1024))
+	report := crashWith(strings.Repeat(wideFrame, 1400))
 	got := betweenPlainReports(t, open(t, ""), wideClass("N:N:void mN() -> a\n"), report)
 	readings := numbered("\t[N of 2000] at com.bank.Wide.mN(Wide.java)\n", 2000)
-	if got.Status != Restored || got.Text != crashWith(strings.Repeat(readings, 1024)) {
+	if got.Status != Restored || got.Text != crashWith(strings.Repeat(readings, 1400)) {
 		t.Errorf("got the status %q and %d bytes, want every reading", got.Status, len(got.Text))
 	}
 }
