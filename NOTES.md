@@ -9,31 +9,29 @@ None.
    the mapping shows to be impossible. No reading is dropped to fit the limit on cost.
 3. Text that isn't a recognized frame comes out unchanged and in order. That includes an exception's
    line, whose readable name is given beside the text.
-4. A pause loses nothing, repeats nothing and lets nothing overtake the waiting report.
-5. What comes out doesn't depend on how the stream was cut into chunks.
-6. A crash that reads the same gets the same key, whatever its build, short names and line numbers.
+4. What comes out doesn't depend on how the stream was cut into chunks, or on its pauses. A pause loses
+   nothing, repeats nothing and lets nothing overtake the waiting report.
+5. No report changes or loses another. A whole report comes out with the same text, status, exception
+   and key, whatever came before it and wherever that was cut off. One that's too large comes out whole
+   and unchanged. The exception is `ErrOutOfMemory`, which loses all the input that the Restorer held.
+   With the default limit on memory, a report of up to 1 MB never causes that, unless its mapping has
+   long names made of control characters, or a single name of about a gigabyte.
+6. No report and no mapping, however damaged, crashes the backend.
+7. A crash that reads the same gets the same key, whatever its build, short names and line numbers.
    But a class that only some builds' mappings list may give two keys, and so may a method that only
-   some builds mark as synthesized. README.md gives the limits of finding an exception and a crash's end.
-7. No report and no mapping, however damaged, crashes the backend.
-8. A whole report comes out with the same text, status, exception and key, whatever came before it in
-   the stream and wherever that was cut off.
-9. Keys are stored, so a whole report's key changes only where the owner asks for that.
-10. A report that's too large comes out whole and unchanged, and changes nothing about any other report.
-11. Apart from `Build:`, nothing below a crash's end changes a restored report's key or exception.
-12. In a restored capture or hang, lines that aren't the app's come out unchanged and in their places.
-    Apart from markers, `Format:`, `Build:` with no prefix and the lines that end dumps, they have no
-    effect on the build, other lines, the key or the exception.
-13. A capture's crash has the same names, key and exception as when it's uploaded plain, however other
-    writers' lines fall among its own, unless they make its builds conflict.
+   some builds mark as synthesized. README.md gives the other limits of keys and exceptions.
+8. Keys are stored, so a whole report's key changes only where the owner asks for that.
+9. Apart from `Build:`, nothing below a crash's end changes a restored report's key or exception.
+10. An exception is always a class of the mapping, or text with the shape of a class's name.
+11. A frame of WebView or Play services comes out unchanged, whatever the mapping lists.
+12. Only the app's lines count in a restored capture or hang, and the others come out unchanged and in
+    their places. Apart from markers, `Format:`, `Build:` with no prefix and the lines that end dumps,
+    those have no effect on the build, other lines, the key or the exception. So a capture's crash has
+    the same names, key and exception as when it's uploaded plain, however other writers' lines fall
+    among its own, unless they make its builds conflict. All of a capture's frames, its key and its
+    exception are the same whether its build was only logged, or was also added below `Format:`.
+13. A logged `Build:` is ordinary text in a plain report and in a hang.
 14. A hang has no exception, and never shares a key with a report that isn't in the hang format.
-15. No rule of captures or hangs applies to a report in neither format. A logged `Build:` is ordinary
-    text there, and in a hang.
-16. A capture that takes its build from the log has the same restored frames, key and exception as if
-    the backend had also added that build's line below `Format:`.
-17. With the default limit on memory, a report of up to 1 MB never loses another report, apart from
-    README.md's case of names made of control characters.
-18. An exception is always a class of the mapping, or text with the shape of a class's name.
-19. A frame of WebView or Play services comes out unchanged, whatever the mapping lists.
 
 ## Other rules
 Formats
