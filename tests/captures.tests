@@ -1,11 +1,11 @@
 // Logcat captures, in which several writers and processes take turns.
 
-import ./android {
-  body_of, call_of_outline, capture, contents, either, maybe_cancel, maybe_confirm, npe,
-  only_cancel, only_confirm, outline, plain, plain_key, post, restored_post, restored_undo, undo,
-  upload,
+import ./helpers/bank {
+  bank, call_of_outline, cause, either, maybe_cancel, maybe_confirm, npe, only_cancel, only_confirm,
+  outline, plain_key, post, restored_post, restored_undo, undo,
 }
-import ./host { begin, run }
+import ./helpers/host { begin, run }
+import ./helpers/uploads { body_of, capture, plain, upload }
 
 const a = "01-07 10:00:00.123  4242  4242 E AndroidRuntime: "
 const b = "01-07 10:00:00.123  4242  4260 E AndroidRuntime: "
@@ -21,7 +21,6 @@ test "a logged crash has the key and the exception of a plain one" {
 }
 
 test "every line that a frame becomes has its prefix" {
-  cause = "Caused by: java.io.IOException"
   report =
     capture([a + fatal, a + "e.f: short", a + "\tat a.a(SourceFile:7)", a + cause, a + either])
   expect report.exception == "com.bank.NoFundsException"
@@ -134,6 +133,6 @@ test "a frame keeps a prefix that isn't UTF-8, and its line ending" {
   prefix = concat(["01-07 10:00:00.123 1 1 E ", [0xff], ": "])
   (between, ending) = each(("\r\n", "\r\n"), ("\n", ""))
   header = "{begin}Format: logcat 1\nBuild: 1\n"
-  expect run(concat([header, prefix, either, ending]), _ => contents).report(0).text
+  expect run(concat([header, prefix, either, ending]), _ => bank).report(0).text
     == concat([header, prefix, maybe_confirm, between, prefix, maybe_cancel, ending])
 }

@@ -1,7 +1,7 @@
 // The methods that a compiler adds stay in a report's text, and out of its key.
 
 import ../retrace { Report }
-import ./host { begin, end, run }
+import ./helpers/host { begin, end, run }
 
 const mark = `# {"id":"com.android.tools.r8.synthesized"}`
 

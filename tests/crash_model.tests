@@ -5,7 +5,7 @@ import codec
 import json
 import sha256
 
-import ./host { begin, end, run }
+import ./helpers/host { begin, end, run }
 
 table Class | readable: Str           | is_mapped: Bool | is_named_as_exception: Bool {
   no_funds  | "bank.NoFundsException" | true            | true

@@ -1,7 +1,7 @@
 // Uploads that break off, and the reports that follow them.
 
 import ../retrace { Report }
-import ./host { begin, end, run }
+import ./helpers/host { begin, end, run }
 
 const post = "\tat a.a.a(SourceFile:2)\n"
 const whole = "{begin}Build: 2\njava.lang.IllegalStateException: closed\n{post}{end}"

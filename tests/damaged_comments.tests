@@ -2,18 +2,8 @@
 
 import ../retrace { Restorer }
 import ../src/mapping { InvalidMapping }
-import ./android { npe, plain_key, post }
-import ./host { begin, end, run }
-
-const crash = "{begin}Build: 1\n{npe}\n{post}\n{end}"
-
-const five_lines = """
-  com.bank.PaymentDeclined -> e.g:
-  com.bank.LimitException -> xy:
-  com.bank.Ledger -> a:
-      1:3:void post():40:42 -> a
-      4:6:void undo():50:52 -> b
-  """
+import ./helpers/bank { ledger, npe, plain_key, post }
+import ./helpers/uploads { plain, report_text }
 
 test "a mapping that lost the line break after a comment is refused, and the pause goes on" {
   contents = """
@@ -22,7 +12,7 @@ test "a mapping that lost the line break after a comment is refused, and the pau
         4:6:void undo():50:52 -> a
     """
   var restorer = Restorer.new(1)
-  restorer.push(crash)
+  restorer.push(report_text(["Build: 1", npe, post]))
   expect restorer.supply("1", contents) fails InvalidMapping.bad_line(2)
   expect restorer.next() == :needs_mapping("1")
 }
@@ -37,7 +27,7 @@ test "a comment that isn't one whole object is a bad line" {
     `# {"id":"new.kind"} {"id":"new.kind"}`,
     " #\t\{",
   )
-  expect run(crash, _ => "{five_lines}\n{comment}\n") fails InvalidMapping.bad_line(6)
+  expect plain([npe, post], "{ledger}\n{comment}\n") fails InvalidMapping.bad_line(4)
 }
 
 test "objects of unknown kinds and other comments are skipped" {
@@ -50,5 +40,5 @@ test "objects of unknown kinds and other comments are skipped" {
     `# {"id":"new.kind","size":1,"size":2}`,
     `# {"id":"new.kind","deep":` + "[".repeat(200) + "]".repeat(200) + "}",
   )
-  expect run(crash, _ => "{five_lines}\n{comment}\n").report(0).key == plain_key
+  expect plain([npe, post], "{ledger}\n{comment}\n").key == plain_key
 }

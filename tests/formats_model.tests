@@ -4,9 +4,8 @@
 import codec
 import sha256
 
-import ./android {
-  body_of, call_of_outline, capture, either, hang, npe, outline, plain, post, undo,
-}
+import ./helpers/bank { call_of_outline, either, npe, outline, post, undo }
+import ./helpers/uploads { body_of, capture, hang, plain }
 
 const inlined = "\tat a.a(SourceFile:7)"
 const unmapped = "\tat java.lang.Object.wait(Native method)"

@@ -1,9 +1,10 @@
 // Traces of hangs, which have every thread of several processes.
 
-import ./android {
-  body_of, call_of_outline, capture, either, hang, maybe_cancel, maybe_confirm, npe, only_confirm,
-  outline, plain, plain_key, post, restored_post, restored_undo, undo,
+import ./helpers/bank {
+  call_of_outline, either, maybe_cancel, maybe_confirm, npe, only_confirm, outline, plain_key, post,
+  restored_post, restored_undo, undo,
 }
+import ./helpers/uploads { body_of, capture, hang, plain }
 
 const dump = "----- pid 4242 at 2027-01-07 10:00:00 -----"
 const other_dump = "----- pid 42420 at 2027-01-07 10:00:00 -----"

@@ -5,7 +5,7 @@ import json
 import sha256
 
 import ../retrace { Report }
-import ./host { begin, run }
+import ./helpers/host { begin, run }
 
 table Method       | class: Str                       | returns: Str | simple_name: Str | parameters: Str | is_made_up: Bool {
   post             | "App"                            | "void"       | "post"           | "long"          | false

@@ -1,20 +1,13 @@
 // Captures that take their build from a line that the app logged.
 
 import ../retrace { Report, Status }
-import ./android { either, maybe_confirm, npe, only_confirm, plain_key, post, restored_post }
-import ./host { begin, end, run }
+import ./helpers/bank {
+  bank, cause, either, maybe_confirm, npe, only_confirm, plain_key, post, restored_post,
+}
+import ./helpers/host { begin, end, run }
+import ./helpers/uploads { report_text }
 
-const first_table = """
-  com.bank.Ledger -> a:
-      1:3:void post():40:42 -> a
-  com.bank.Screen -> s:
-      void confirm() -> a
-      # \{"id":"calls","methods":["com.bank.Ledger.post"]}
-      void cancel() -> a
-      # \{"id":"calls","methods":["com.bank.Ledger.undo"]}
-  """
-
-const second_table = """
+const second_mapping = """
   com.bank.Cards -> a:
       1:3:void freeze():10:12 -> a
   """
@@ -26,15 +19,13 @@ const crash = "{a}FATAL EXCEPTION: main\n{a}{npe}\n{a}{post}"
 
 fn table_of(build: Str) -> Text? {
   match build {
-    "1" => first_table
-    "2" => second_table
+    "1" => bank
+    "2" => second_mapping
     else => none
   }
 }
 
-fn upload_of(lines: [Text]) -> Text { "{begin}{lines.join("\n")}\n{end}" }
-
-fn capture_of(lines: [Text]) -> Text { upload_of(["Format: logcat 4242", lines.join("\n")]) }
+fn capture_of(lines: [Text]) -> Text { report_text(["Format: logcat 4242", lines.join("\n")]) }
 
 fn report_of(upload: Str) -> Report { run(upload, table_of).report(0) }
 
@@ -115,11 +106,11 @@ test "a logged name that isn't UTF-8 is missing" {
 }
 
 test "a logged build is ordinary text in a plain report or a hang" {
-  expect_no_build(upload_of([s + "Build: 1", npe, post]), :build_missing)
-  expect_no_build(upload_of(["Format: hang 4242", s + "Build: 1", npe, post]), :build_missing)
-  expect_first_build(upload_of(["Build: 1", s + "Build: 2", npe, post]))
+  expect_no_build(report_text([s + "Build: 1", npe, post]), :build_missing)
+  expect_no_build(report_text(["Format: hang 4242", s + "Build: 1", npe, post]), :build_missing)
+  expect_first_build(report_text(["Build: 1", s + "Build: 2", npe, post]))
 
-  hang = upload_of(["Format: hang 4242", "Build: 1", "----- pid 4242 at noon", s + "Build: 2"])
+  hang = report_text(["Format: hang 4242", "Build: 1", "----- pid 4242 at noon", s + "Build: 2"])
   expect report_of(hang).status == :restored and report_of(hang).build == "1"
 }
 
@@ -152,17 +143,17 @@ table Source   | prefix: Str | is_the_apps: Bool {
   backend      | ""          | false
 }
 
-table Said        | text: Str                        | build: Str? {
-  first_build     | "Build: 1"                       | "1"
-  padded_build    | "Build:\t1 \r"                   | "1"
-  second_build    | "Build:2"                        | "2"
-  no_name         | "Build:"                         | ""
-  indented_build  | " Build: 2"                      | none
-  fatal           | "FATAL EXCEPTION: main"          | none
-  exception       | npe                              | none
-  cause           | "Caused by: java.io.IOException" | none
-  frame           | post                             | none
-  ambiguous_frame | either                           | none
+table Said        | text: Str               | build: Str? {
+  first_build     | "Build: 1"              | "1"
+  padded_build    | "Build:\t1 \r"          | "1"
+  second_build    | "Build:2"               | "2"
+  no_name         | "Build:"                | ""
+  indented_build  | " Build: 2"             | none
+  fatal           | "FATAL EXCEPTION: main" | none
+  exception       | npe                     | none
+  cause           | cause                   | none
+  frame           | post                    | none
+  ambiguous_frame | either                  | none
 }
 
 test "a drawn report reads as if the backend had added its build" (
@@ -178,7 +169,7 @@ test "a drawn report reads as if the backend had added its build" (
   }
 
   lines.insert(above.size, crash)
-  upload = upload_of(["Format: {format} 4242", lines.join("\n")])
+  upload = report_text(["Format: {format} 4242", lines.join("\n")])
   match names.keys() {
     [] | [""] => expect_no_build(upload, :build_missing)
     [name] => {

@@ -1,6 +1,7 @@
 // A mapping marks one range of an outline, and the mark holds for the whole method.
 
-import ./host { begin, end, run }
+import ./helpers/host { end }
+import ./helpers/uploads { plain }
 
 const contents = """
   Outlines -> b:
@@ -24,9 +25,7 @@ const contents = """
       void cancel() -> b
   """
 
-fn restored(frames: Str) -> Text {
-  run("{begin}Build: 1\n{frames}\n{end}", _ => contents).report(0).text.utf8_lossy()
-}
+fn restored(frames: Str) -> Text { plain([frames], contents).text.utf8_lossy() }
 
 test "any code can call any range of an outline" {
   expect restored("at b.a(:{each(1, 2, 3)})\nat a.b()")

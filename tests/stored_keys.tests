@@ -1,7 +1,7 @@
 // Keys that a backend may have stored. Each was worked out with sha256sum from the JSON above it,
 // so these also notice a change in how std writes JSON. Change one only if the owner asks for that.
 
-import ./host { begin, end, run }
+import ./helpers/uploads { plain, upload }
 
 const contents = """
   NoFundsException -> e:
@@ -13,9 +13,7 @@ const contents = """
   """
 
 // Takes a report's lines, with ";" between them.
-fn key_of(lines: Str, mapping: Str = contents) -> Text? {
-  run("{begin}Build: 1\n{lines.replace(";", "\n")}\n{end}", _ => mapping).report(0).key
-}
+fn key_of(lines: Str) -> Text? { plain([lines.replace(";", "\n")], contents).key }
 
 // [{"calls":[]}]
 expect key_of("") == "7c2c39af366c2ec1dcc7071950627715"
@@ -39,8 +37,8 @@ expect key_of("at java.base@17/x.Z.run()") == "ab7f769dd5b680ec39cab2c277a6f30b"
 expect key_of("at a.b()") == "ae3ecf0c7f3165fba4a1bbf9dbc368d2"
 
 fn hang_key_of(frames: Str) -> Text? {
-  header = "Format: hang 1\nBuild: 1\n----- pid 1 at noon\n\"main\" tid=1\n"
-  run("{begin}{header}{frames.replace(";", "\n")}\n{end}", _ => contents).report(0).key
+  header = "Format: hang 1\nBuild: 1\n----- pid 1 at noon\n\"main\" tid=1"
+  upload(header, [frames.replace(";", "\n")], contents).key
 }
 
 // {"main_thread":[]}

@@ -1,10 +1,10 @@
 // Frames of WebView and Play services, whose short names may be the same as the app's.
 
 import ../retrace { Report }
-import ./android {
-  body_of, call_of_outline, capture, either, hang, npe, outline, plain, plain_key, post,
-  restored_post, undo,
+import ./helpers/bank {
+  call_of_outline, either, npe, outline, plain_key, post, restored_post, undo,
 }
+import ./helpers/uploads { body_of, capture, hang, plain }
 
 const web = "\tat a.b(chromium-TrichromeWebViewGoogle.aab-stable-1:4)"
 const play = "\tat a.b(:com.google.android.gms@201817:4)"

@@ -1,15 +1,20 @@
-// What the tests of captures and hangs share.
+// The app whose reports most tests send: its mapping, lines of its traces, and what they become.
 
-import ../retrace { Report }
-import ./host { begin, end, run }
-
-pub const contents = """
-  com.bank.NoFundsException -> e.f:
+// This ends with a method, so a test can add lines of Ledger's below it, or other classes.
+pub const ledger = """
   com.bank.Ledger -> a:
       1:3:void post():40:42 -> a
       4:6:void undo():50:52 -> b
+  """
+
+pub const bank = """
+  {ledger}
       7:7:void com.bank.Money.check():8:8 -> a
       7:7:void post():43 -> a
+  com.bank.NoFundsException -> e.f:
+  com.bank.PaymentDeclined -> e.g:
+  com.bank.IdentityException -> id:
+  com.bank.LimitException -> xy:
   com.bank.Screen -> s:
       void confirm() -> a
       # \{"id":"calls","methods":["com.bank.Ledger.post"]}
@@ -26,6 +31,8 @@ pub const contents = """
   """
 
 pub const npe = "java.lang.NullPointerException"
+pub const cause = "Caused by: java.io.IOException"
+
 pub const post = "\tat a.a(SourceFile:1)"
 pub const undo = "\tat a.b(SourceFile:4)"
 pub const either = "\tat s.a(Unknown Source)"
@@ -41,20 +48,3 @@ pub const maybe_cancel = "\t[2 of 2] at com.bank.Screen.cancel(Screen.java)"
 
 // The key of the plain report of `npe` and `post`.
 pub const plain_key = "0eca3ba6c67fd9831baf372a444f65fd"
-
-pub fn upload(header: Str, lines: [Text]) -> Report {
-  run("{begin}{header}\n{lines.join("\n")}\n{end}", _ => contents).report(0)
-}
-
-pub fn plain(lines: [Text]) -> Report { upload("Build: 1", lines) }
-
-pub fn capture(lines: [Text]) -> Report { upload("Format: logcat 4242\nBuild: 1", lines) }
-
-pub fn hang(lines: [Text]) -> Report { upload("Format: hang 4242\nBuild: 1", lines) }
-
-// The lines that came out between `Build:` and the end marker.
-pub fn body_of(report: Report) -> List<Text> {
-  lines = report.text.utf8_lossy().lines().map(line => copy line)
-  build_at = lines.find("Build: 1") else panic("the build's line is gone")
-  lines[build_at + 1..lines.size - 1]
-}

@@ -1,6 +1,6 @@
 // Runs whole streams for the other tests, as a host would.
 
-import ../retrace { Event, Report, Restorer }
+import ../../retrace { Event, Report, Restorer }
 
 pub const begin = "=== crash report ===\n"
 pub const end = "=== end of report ===\n"
