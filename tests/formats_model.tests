@@ -4,13 +4,12 @@
 import codec
 import sha256
 
-import ./helpers/bank { call_of_outline, either, npe, outline, post, undo }
+import ./helpers/bank { call_of_outline, either, fatal, npe, outline, post, undo }
 import ./helpers/uploads { body_of, capture, hang, plain }
 
 const inlined = "\tat a.a(SourceFile:7)"
 const unmapped = "\tat java.lang.Object.wait(Native method)"
 const frames: List<Text> = [post, undo, either, either, inlined, unmapped, outline, call_of_outline]
-const fatal = "FATAL EXCEPTION: main"
 const lock = "\t- locked <0x0a> (a a)"
 const texts: List<Text> = [fatal, fatal, npe, "e.f: no", "Caused by: e.f", "Thread 2:", lock, ""]
 

@@ -1,8 +1,8 @@
 // Traces of hangs, which have every thread of several processes.
 
 import ./helpers/bank {
-  call_of_outline, either, maybe_cancel, maybe_confirm, npe, only_confirm, outline, plain_key, post,
-  restored_post, restored_undo, undo,
+  call_of_outline, either, from_other_tag, maybe_cancel, maybe_confirm, npe, only_confirm, outline,
+  plain_key, post, restored_post, restored_undo, undo,
 }
 import ./helpers/uploads { body_of, capture, hang, plain }
 
@@ -57,7 +57,7 @@ test "a dump's spelling of a native method is kept" {
 
 test "that spelling means nothing in another format" {
   frame = "\tat a.b(Native method)"
-  report = each(plain([frame]), capture(["01-07 10:00:00.123 4242 1 E Bank: {frame}"]))
+  report = each(plain([frame]), capture([from_other_tag + frame]))
   expect body_of(report)[0].ends_with("\tat com.bank.Ledger.undo(Ledger.java)")
 }
 

@@ -2,18 +2,14 @@
 
 import ../retrace { Report }
 import ./helpers/bank {
-  call_of_outline, either, npe, outline, plain_key, post, restored_post, undo,
+  call_of_outline, either, fatal, npe, outline, plain_key, post, restored_post, undo,
 }
-import ./helpers/uploads { body_of, capture, hang, plain }
+import ./helpers/uploads { body_of, capture, hang, logged, plain }
 
 const web = "\tat a.b(chromium-TrichromeWebViewGoogle.aab-stable-1:4)"
 const play = "\tat a.b(:com.google.android.gms@201817:4)"
 
-const prefix = "01-07 10:00:00.123  4242  4242 E AndroidRuntime: "
-const fatal = "FATAL EXCEPTION: main"
 const main_thread: List<Text> = ["----- pid 4242 at noon", `"main" tid=1`]
-
-fn logged(lines: [Text]) -> List<Text> { lines.map(line => prefix + line) }
 
 test "another vendor's frame stays as it is, and doesn't count beside the app's" {
   theirs = each(web, play)

@@ -46,5 +46,14 @@ pub const only_cancel = "\tat com.bank.Screen.cancel(Screen.java)"
 pub const maybe_confirm = "\t[1 of 2] at com.bank.Screen.confirm(Screen.java)"
 pub const maybe_cancel = "\t[2 of 2] at com.bank.Screen.cancel(Screen.java)"
 
+// Logcat's prefixes. The app is process 4242, and each of these is another writer.
+pub const from_main = "01-07 10:00:00.123  4242  4242 E AndroidRuntime: "
+pub const from_other_thread = "01-07 10:00:00.123  4242  4260 E AndroidRuntime: "
+pub const from_other_tag = "01-07 10:00:00.123  4242  4242 W Bank    : "
+pub const from_other_app = "01-07 10:00:00.123   424   424 E AndroidRuntime: "
+
+// The line with which a logged crash starts.
+pub const fatal = "FATAL EXCEPTION: main"
+
 // The key of the plain report of `npe` and `post`.
 pub const plain_key = "0eca3ba6c67fd9831baf372a444f65fd"

@@ -1,7 +1,7 @@
 // Sends one report in any of the three formats, and reads what comes out.
 
 import ../../retrace { Report }
-import ./bank { bank }
+import ./bank { bank, from_main }
 import ./host { begin, end, run }
 
 pub fn report_text(lines: [Text]) -> Text { "{begin}{lines.join("\n")}\n{end}" }
@@ -15,6 +15,9 @@ pub fn plain(lines: [Text], mapping: Str = bank) -> Report { upload("Build: 1", 
 pub fn capture(lines: [Text]) -> Report { upload("Format: logcat 4242\nBuild: 1", lines) }
 
 pub fn hang(lines: [Text]) -> Report { upload("Format: hang 4242\nBuild: 1", lines) }
+
+// The lines as the app's main thread logs them in a capture.
+pub fn logged(lines: [Text]) -> List<Text> { lines.map(line => from_main + line) }
 
 // The lines that came out between `Build:` and the end marker.
 pub fn body_of(report: Report) -> List<Text> {
