@@ -1,11 +1,11 @@
 // The methods that a compiler adds stay in a report's text, and out of its key.
 
-import ../retrace { Report }
-import ./helpers/host { begin, end, run }
+import ./helpers/host { end }
+import ./helpers/uploads { plain }
 
 const mark = `# {"id":"com.android.tools.r8.synthesized"}`
 
-const third_table = """
+const this_build = """
   com.bank.Ledger -> a.a:
       1:3:void post(long):40:42 -> a
       1:1:void access$000(long):12:12 -> b
@@ -18,29 +18,28 @@ const third_table = """
       2:2:void com.bank.Ledger.post(long):41:41 -> run
       2:2:void a.m.run():0 -> run
   """
-const fourth_table = third_table.replace("access$000", "access$100").replace("a.m", "a.q")
 
-const post = "\tat a.a.a(SourceFile:2)\n"
+// In the next build, the compiler gave its own methods other names.
+const next_build = this_build.replace("access$000", "access$100").replace("a.m", "a.q")
+
+const error = "java.lang.Error"
+const post = "\tat a.a.a(SourceFile:2)"
 const key_of_post = "b8414361578170498d56d5275f6a7b5f"
 
-fn crash(frames: Str, contents: Str) -> Report {
-  run("{begin}Build: 1\njava.lang.Error\n{frames}{end}", _ => contents).report(0)
-}
-
 test "an accessor's number doesn't split a key" {
-  expect crash(post, third_table).key == key_of_post
+  expect plain([error, post], this_build).key == key_of_post
 
-  (contents, accessor) = each((third_table, "access$000"), (fourth_table, "access$100"))
-  report = crash("{post}\tat a.a.b(SourceFile:1)\n", contents)
+  (contents, accessor) = each((this_build, "access$000"), (next_build, "access$100"))
+  report = plain([error, post, "\tat a.a.b(SourceFile:1)"], contents)
   expect report.key == key_of_post
   expect report.text.contains("at com.bank.Ledger.{accessor}(Ledger.java:12)")
 }
 
 test "a marked method's name doesn't split a key, and what was inlined into it counts" {
-  report = crash("\tat a.m.run(SourceFile:2)\n", third_table)
+  report = plain([error, "\tat a.m.run(SourceFile:2)"], this_build)
   expect report.key == key_of_post
   expect report.text.contains("at com.bank.Ledger.post(Ledger.java:41)\n\tat a.m.run(m.java:0)")
-  expect crash("\tat a.q.run(SourceFile:2)\n", fourth_table).key == key_of_post
+  expect plain([error, "\tat a.q.run(SourceFile:2)"], next_build).key == key_of_post
 }
 
 test "each kind of name that the compiler makes up is left out" {
@@ -51,53 +50,56 @@ test "each kind of name that the compiler makes up is left out" {
     "App.$r8$lambda$Xy",
     "App.-$$Nest$mpost",
   )
-  report = crash("{post}\tat z.z()\n", "{third_table}\nApp -> z:\nvoid {name}() -> z")
+  report = plain([error, post, "\tat z.z()"], "{this_build}\nApp -> z:\nvoid {name}() -> z")
   expect report.key == key_of_post and report.text.contains("at {name}(")
 }
 
 test "a marked method's overload counts" {
-  expect crash("{post}\tat a.a.c(SourceFile:1)\n", third_table).key == key_of_post
+  expect plain([error, post, "\tat a.a.c(SourceFile:1)"], this_build).key == key_of_post
 }
 
 test "a method that only starts like an accessor counts" {
-  expect crash("{post}\tat a.a.d(SourceFile:1)\n", third_table).key
+  expect plain([error, post, "\tat a.a.d(SourceFile:1)"], this_build).key
     == "8cabfda96de17346c988b782b9011f7b"
 }
 
 test "the compiler's methods use up none of the five calls" {
   added = "\tat a.a.b(SourceFile:1)\n\tat a.a.c(SourceFile:1)\n\tat a.a.access$200(SourceFile:1)\n"
-  expect crash((added + post).repeat(5), third_table).key == crash(post.repeat(5), third_table).key
+  expect plain([error] + List.filled(5, added + post), this_build).key
+    == plain([error] + List.filled(5, post), this_build).key
 }
 
 test "an accessor doesn't count in a stack of unmapped classes either" {
-  draw = "\tat android.View.draw(View.java:1)\n"
-  expect crash("{draw}\tat android.View.access$800(View.java:2)\n", third_table).key
-    == crash(draw, third_table).key
+  draw = "\tat android.View.draw(View.java:1)"
+  expect plain([error, draw, "\tat android.View.access$800(View.java:2)"], this_build).key
+    == plain([error, draw], this_build).key
 }
 
 test "a reading that a marked and an unmarked method share is shown once, and counts" {
   marked = "void post(java.lang.Object) -> a\n{mark}\n"
   unmarked = "void post(long) -> a\n"
-  report = crash(post, "com.bank.Ledger -> a.a:\n" + each(marked + unmarked, unmarked + marked))
+  report =
+    plain([error, post], "com.bank.Ledger -> a.a:\n" + each(marked + unmarked, unmarked + marked))
   expect report.text.ends_with("Error\n\tat com.bank.Ledger.post(Ledger.java:2)\n{end}")
   expect report.key == key_of_post
 }
 
 test "a line that a marked overload shares doesn't change a key" {
-  contents = third_table.replace("-> c", "-> a")
-  expect crash("\tat a.a.a({each("", ":1", ":2")})\n", contents).key == key_of_post
+  contents = this_build.replace("-> c", "-> a")
+  expect plain([error, "\tat a.a.a({each("", ":1", ":2")})"], contents).key == key_of_post
 }
 
 test "stored keys hold for a lambda that's one of several readings, or in an unmapped class" {
   contents = "App -> a:\nvoid post() -> a\nvoid $r8$lambda$x() -> a"
-  expect crash("at a.a()\n", contents).key == "093638345392b78b8ee2bea49d651cce"
-  expect crash("at View$$Lambda$1.run()\n", contents).key == "24742a2edaa8d8d14e75515fcaecd132"
+  expect plain([error, "at a.a()"], contents).key == "093638345392b78b8ee2bea49d651cce"
+  expect plain([error, "at View$$Lambda$1.run()"], contents).key
+    == "24742a2edaa8d8d14e75515fcaecd132"
 }
 
 test "a lambda's number doesn't split a key in a stack of unmapped classes" {
-  below = "\tat x.Y.w(Y.java:1)\n"
-  lambda = "\tat x.Y$$Lambda${each("1", "2", "2/0x0000000800c03000")}.run(Unknown Source)\n"
-  report = crash(lambda + below, third_table)
-  expect report.key == crash(below, third_table).key
+  below = "\tat x.Y.w(Y.java:1)"
+  lambda = "\tat x.Y$$Lambda${each("1", "2", "2/0x0000000800c03000")}.run(Unknown Source)"
+  report = plain([error, lambda, below], this_build)
+  expect report.key == plain([error, below], this_build).key
   expect report.text == report.original
 }
