@@ -4,6 +4,7 @@ package retrace
 
 import (
 	"fmt"
+	"slices"
 	"strings"
 	"testing"
 )
@@ -81,6 +82,30 @@ func TestASmallUploadCannotTakeGigabytes(t *testing.T) {
 
 func TestMillionsOfEmptyLinesAreTooLarge(t *testing.T) {
 	expectTooLarge(t, open(t, ""), "", crashWith(strings.Repeat("\n", 3_520_000)))
+}
+
+// There's room for two mappings, so build 3 takes the place of build 2, and not of build 1.
+func TestAReportThatIsTooLargeCountsAsAUseOfItsMapping(t *testing.T) {
+	crash := func(build string) string { return reportWith("Build: " + build + "\n" + npe + "\n\tat a.a(SourceFile:1)") }
+	tooLarge := reportWith("Build: 1" + strings.Repeat("\n", 2_200_000))
+	input := crash("1") + crash("2") + tooLarge + crash("3") + crash("1") + crash("2")
+
+	var asked []string
+	var got []Status
+	load := func(build string) ([]byte, error) {
+		asked = append(asked, build)
+		return []byte("com.bank.Ledger -> a:\n 1:3:void post():40:42 -> a\n 4:6:void undo():50:52 -> b\n"), nil
+	}
+	expectError(t, open(t, "").Run(strings.NewReader(input), load, func(event Event) error {
+		got = append(got, event.Status)
+		return nil
+	}), nil)
+	if want := []Status{Restored, Restored, TooLarge, Restored, Restored, Restored}; !slices.Equal(got, want) {
+		t.Errorf("got the statuses %q, want %q", got, want)
+	}
+	if want := []string{"1", "2", "3", "2"}; !slices.Equal(asked, want) {
+		t.Errorf("the builds %q were asked for, want %q", asked, want)
+	}
 }
 
 func TestListsOfCallsCannotHoldUpTheStream(t *testing.T) {

@@ -1,11 +1,11 @@
 // Logcat captures, in which several writers and processes take turns.
 
 import ./helpers/bank {
-  bank, call_of_outline, cause, either, fatal, from_main, from_other_app, from_other_tag,
-  from_other_thread, maybe_cancel, maybe_confirm, npe, only_cancel, only_confirm, outline,
-  plain_key, post, restored_post, restored_undo, undo,
+  bank, call_of_outline, cause, either, empty_stack_key, fatal, from_main, from_other_app,
+  from_other_tag, from_other_thread, maybe_cancel, maybe_confirm, npe, only_cancel, only_confirm,
+  outline, plain_key, post, restored_post, restored_undo, undo,
 }
-import ./helpers/host { begin, run }
+import ./helpers/host { begin, end, run }
 import ./helpers/uploads { body_of, capture, logged, plain, upload }
 
 test "a logged crash has the key and the exception of a plain one" {
@@ -93,6 +93,25 @@ test "lines that aren't the app's stay as they are, and don't count" {
   report = capture(above + [from_main + post])
   expect report.key == plain_key
   expect body_of(report) == above + [from_main + restored_post]
+}
+
+test "an end marker that another app logs ends the capture" {
+  weather = "01-07 10:00:00.123   977   977 W Weather : "
+  above =
+    "{begin}Format: logcat 4242\nBuild: 1\n{from_main}{fatal}\n{from_main}{npe}\n{weather}{end}"
+  below = "{from_main}{post}\n"
+  outcome = run(above + below + end, _ => bank)
+
+  report = outcome.report(0)
+  expect report.status == :restored and report.text == above.bytes and report.key == empty_stack_key
+  expect outcome.events[1..] == [:text(copy below.bytes), :text(copy end.bytes)]
+}
+
+test "the cause of a writer's second crash counts for the key of its first" {
+  report = capture(logged([fatal, npe, post, "FATAL EXCEPTION: io", cause, undo]))
+  expect report.key == "b4bc6b6fdb7371929f363dfac60b36ed"
+  expect body_of(report)
+    == logged([fatal, npe, restored_post, "FATAL EXCEPTION: io", cause, restored_undo])
 }
 
 test "a capture with no crash of the app's is restored, but has no key" {

@@ -1,6 +1,6 @@
 // Which lines of a report give its exception, and which count for its key.
 
-import ./helpers/bank { cause, npe, plain_key, post, restored_post, undo }
+import ./helpers/bank { cause, empty_stack_key, npe, plain_key, post, restored_post, undo }
 import ./helpers/uploads { plain }
 
 const unrecognized = "\tat x.Y.z(:gms@20.18 (040700):1)"
@@ -32,6 +32,17 @@ test "crashes that differ below an unrecognized frame have different keys" {
   expect plain([above, post]).key == plain_key
   expect plain([above, undo]).key == plain([npe, undo]).key
   expect plain([above, post]).text.contains("{above}\n{restored_post}\n")
+}
+
+test "a report whose only frame isn't recognized has the key of an empty stack" {
+  line = each(
+    "\tat a.a(SourceFile:1) ~[app:1]",
+    "\tat a.b(:com.google.android.gms@20.18 (040400):4)",
+    "\tat a.b(:com.google.android.gms)",
+  )
+  report = plain([npe, line])
+  expect report.status == :restored and report.text == report.original
+  expect report.key == empty_stack_key
 }
 
 test "an exception with no stack doesn't take a later thread's, or a suppressed one's" {

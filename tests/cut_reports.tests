@@ -1,6 +1,7 @@
 // Uploads that break off, and the reports that follow them.
 
 import ../retrace { Report }
+import ./helpers/bank { ledger, npe, plain_key, restored_post }
 import ./helpers/host { begin, end, run }
 
 const post = "\tat a.a.a(SourceFile:2)\n"
@@ -33,6 +34,13 @@ test "a whole report is restored when it's alone" {
     key: "619b02ea9b738f252eb06d828752bd60",
     exception: "java.lang.IllegalStateException",
   }
+}
+
+test "a report that breaks off within a frame has the key of what arrived" {
+  cut = "{begin}Build: 1\n{npe}\n\tat a.a(SourceFile:1)\n\tat a.b(Sour"
+  report = run(cut, _ => ledger).report(0)
+  expect report.status == :restored and report.key == plain_key
+  expect report.text.utf8() == "{begin}Build: 1\n{npe}\n{restored_post}\n\tat a.b(Sour"
 }
 
 test "a cut-off exception stays in its own report" {

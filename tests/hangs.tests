@@ -102,3 +102,8 @@ test "the key covers the top five calls, and the platform's only if there are no
   expect key_of([post, post, post, post, undo]) != key_of([post, post, post, post])
   expect key_of([wait]) != key_of([])
 }
+
+test "Android's own Build: line conflicts with the app's, even outside a dump" {
+  report = hang(["Build: google/oriole", "----- pid 4242 at noon", `"main" tid=1`, post])
+  expect report.status == :builds_conflict and report.text == report.original and report.key is none
+}

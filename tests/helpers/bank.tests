@@ -55,5 +55,6 @@ pub const from_other_app = "01-07 10:00:00.123   424   424 E AndroidRuntime: "
 // The line with which a logged crash starts.
 pub const fatal = "FATAL EXCEPTION: main"
 
-// The key of the plain report of `npe` and `post`.
+// The keys of the plain report of `npe` and `post`, and of `npe` alone.
 pub const plain_key = "0eca3ba6c67fd9831baf372a444f65fd"
+pub const empty_stack_key = "3ef32a63da29848b7bffdde7fb5fcbe8"
