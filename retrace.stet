@@ -7,9 +7,10 @@
 must not panic
 must terminate
 
+import ./src/build { build_of }
 import ./src/cost { costs_more_than, max_cost }
 import ./src/mapping { InvalidMapping, Mapping }
-import ./src/report { Restored, build_of, restore }
+import ./src/report { Restored, restore }
 import ./src/split_spec { Split }
 import ./src/splitter { Splitter }
 
