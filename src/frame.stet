@@ -1,6 +1,6 @@
 // Recognizes a line of a stack trace, such as "\tat a.b.c(SourceFile:12)".
 
-import ./frame_spec { path_of, spells, spells_location, spells_path }
+import ./frame_spec { spells, spells_location, spells_path }
 import ./mapping { Class, LineNumber, Mapping, parse_line_number }
 
 pub data Frame {
