@@ -6,6 +6,7 @@
 // That memory includes a list's spare room. A block of up to 1 KB may be rounded up by half, and
 // still counts after it's freed. So run slow/limit.sh after any change in what restoring allocates.
 
+import ./format { Format }
 import ./frame { Frame }
 import ./grouping { class_named_on }
 import ./layout { Layout, Line, Passage, layout_of }
@@ -79,7 +80,7 @@ fn Budget.spend_on_passage(
   var unpaid = List<read Entry>(), is_narrowed = false
   for at in passage {
     is_read[at] = true
-    picked = @spend_on_line(layout.line(at), mapping)
+    picked = @spend_on_line(layout.line(at), layout.format, mapping)
     if picked.is_empty() {
       unpaid.clear()
       is_narrowed = false
@@ -93,10 +94,15 @@ fn Budget.spend_on_passage(
 }
 
 // Returns the entries that the line picks.
-fn Budget.spend_on_line(edit self, line: Line, mapping: Mapping) -> List<read Entry> {
+fn Budget.spend_on_line(
+  edit self,
+  line: Line,
+  format: Format,
+  mapping: Mapping,
+) -> List<read Entry> {
   from mapping
 
-  frame = line.frame() else {
+  frame = Frame.parse(line.text, format) else {
     @spend_on_text(line.size())
     if class_named_on(line.text, mapping) is some(name) { @spend(name_cost(name)) }
     return []

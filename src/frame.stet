@@ -1,5 +1,6 @@
 // Recognizes a line of a stack trace, such as "\tat a.b.c(SourceFile:12)".
 
+import ./format { Format }
 import ./frame_spec { spells, spells_location, spells_path }
 import ./mapping { Class, LineNumber, Mapping, parse_line_number }
 
@@ -23,10 +24,10 @@ const parentheses = ascii_set("()")
 
 // Only a line that holds a whole frame and nothing else is recognized, so that a message which
 // quotes a frame stays as it was written.
-pub fn Frame.parse(bytes: [u8]) -> Frame? {
-  claim if result is some(frame) { spells(bytes, frame) }
+pub fn Frame.parse(bytes: [u8], format: Format) -> Frame? {
+  claim if result is some(frame) { spells(bytes, frame, format) }
   claim every frame: Frame {
-    if spells(bytes, frame) { result == frame }
+    if spells(bytes, frame, format) { result == frame }
   }
 
   text = try bytes.utf8()
@@ -37,7 +38,7 @@ pub fn Frame.parse(bytes: [u8]) -> Frame? {
   (path, some(location)) = call.cut('(') else return none
   (module_prefix, class, method) = try parse_path(path)
   (file, line) = try parse_location(location)
-  is_native = file == "Native Method"
+  is_native = means_native(file, format)
   ending = text[content.size..]
   Frame { indent, module_prefix, class, method, file, line, is_native, ending }
 }
@@ -52,6 +53,11 @@ pub fn Frame.class_in(self, mapping: Mapping) -> read Class? {
 }
 
 pub fn without_indent(line: [u8]) -> [u8] { line[line.skip(0, spaces)..] }
+
+// Android's dumps of threads have a spelling of their own, besides Java's.
+fn means_native(file: Str, format: Format) -> Bool {
+  file == "Native Method" or (format is :hang(_) and file == "Native method")
+}
 
 fn parse_path(path: Str) -> (Str, Str, Str)? {
   claim if result is some(names) { spells_path(path, names.0, names.1, names.2) }

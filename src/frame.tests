@@ -1,4 +1,4 @@
-expect Frame.parse("\tat app//a.b.c(SourceFile:12) \r\n") == Frame {
+expect Frame.parse("\tat app//a.b.c(SourceFile:12) \r\n", :plain) == Frame {
   indent: "\t",
   module_prefix: "app//",
   class: "a.b",
@@ -17,7 +17,7 @@ test "a frame may lack its file or its line" {
     ("", "", none),
   )
   text = "at a.<init>({location})"
-  frame = try Frame.parse(text)
+  frame = try Frame.parse(text, :plain)
   expect frame.method == "<init>" and frame.file == file and frame.line == line
 }
 
@@ -38,7 +38,7 @@ test "text that only looks like a frame isn't one" {
     "at .b(SourceFile:1)",
     "at a.(SourceFile:1)",
   )
-  expect Frame.parse(text) is none
+  expect Frame.parse(text, :plain) is none
 }
 
-expect Frame.parse(concat(["at a.b(", [0xff], ")"])) is none
+expect Frame.parse(concat(["at a.b(", [0xff], ")"]), :plain) is none

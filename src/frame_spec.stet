@@ -1,8 +1,9 @@
 // Says which lines are frames, by how one is written. Only proofs use it.
 
+import ./format { Format }
 import ./frame { Frame }
 
-pub spec fn spells(bytes: [u8], frame: Frame) -> Bool {
+pub spec fn spells(bytes: [u8], frame: Frame, format: Format) -> Bool {
   head = frame.indent.bytes + "at " + path_of(frame) + "("
   tail = ")".bytes + frame.ending
   if bytes.size < head.size + tail.size { return false }
@@ -14,7 +15,10 @@ pub spec fn spells(bytes: [u8], frame: Frame) -> Bool {
     and not path_of(frame).has('(')
     and spells_path(path_of(frame), frame.module_prefix, frame.class, frame.method)
     and spells_location(location, frame.file, frame.line)
-    and frame.is_native == (frame.file == "Native Method")
+    and frame.is_native == match format {
+      :plain | :logcat(_) => frame.file == "Native Method"
+      :hang(_) => frame.file is "Native Method" | "Native method"
+    }
     and every byte in frame.ending.bytes { byte is ' ' | '\t' | '\n' | '\r' | 0x0c }
 }
 

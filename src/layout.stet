@@ -46,7 +46,7 @@ pub fn layout_of(take lines: List<[u8]>) -> Layout {
 }
 
 // A line of a passage. Only a capture's lines have a prefix.
-pub data Line { prefix: [u8], text: [u8], is_in_dump: Bool }
+pub data Line { prefix: [u8], text: [u8] }
 
 pub fn Layout.line(self, at: Int) -> Line {
   require 0 <= at < @lines.size
@@ -59,19 +59,13 @@ pub fn Layout.line(self, at: Int) -> Line {
 
   bytes = @lines[at]
   start = if @format is :logcat(_) and prefix_size(bytes) is some(size) { size } else { 0 }
-  Line { prefix: bytes[..start], text: bytes[start..], is_in_dump: @format is :hang(_) }
+  Line { prefix: bytes[..start], text: bytes[start..] }
+}
+
+pub fn Layout.frame(self, at: Int) -> Frame? {
+  require 0 <= at < @lines.size
+
+  Frame.parse(@line(at).text, @format)
 }
 
 pub fn Line.size(self) -> Size { @prefix.size + @text.size }
-
-// A dump has a spelling of its own for a native method.
-pub fn Line.frame(self) -> Frame? {
-  claim (result is none) == (Frame.parse(@text) is none)
-  claim if result is some(frame) and Frame.parse(@text) is some(parsed) {
-    frame == Frame { ..parsed, is_native: frame.is_native } and (@is_in_dump or frame == parsed)
-  }
-
-  var frame = try Frame.parse(@text)
-  if @is_in_dump and frame.file == "Native method" { frame.is_native = true }
-  frame
-}

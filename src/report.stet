@@ -109,7 +109,7 @@ fn resolve_lines(layout: Layout, passage: Passage, mapping: Mapping) -> List<Res
   claim resolves(result, layout, passage, mapping)
   claim result.map(line => line.readings) == resolve(frames_on(layout, passage), mapping)
 
-  frames = passage.map(at => layout.line(at).frame())
+  frames = passage.map(at => layout.frame(at))
   var resolved = List<ResolvedLine>()
   resolved.reserve(passage.size)
   for i, readings in take resolve(frames, mapping) {

@@ -11,7 +11,7 @@ spec fn joined(lines: [[u8]], replacements: [Replacement]) -> [u8] {
 
 spec fn keeps_other_text(layout: Layout, replacements: [Replacement]) -> Bool {
   replacements.size == layout.lines.size and every at, replacement in replacements {
-    replacement is none or (is_the_apps(layout.lines, at) and layout.line(at).frame() is not none)
+    replacement is none or (is_the_apps(layout.lines, at) and layout.frame(at) is not none)
   }
 }
 
@@ -74,7 +74,7 @@ spec fn names_all_possible(text: [u8], at: Int, frames: [Frame?], mapping: Mappi
 spec fn frames_on(layout: Layout, passage: Passage) -> [Frame?] {
   require ascends_below(passage, layout.lines.size)
 
-  passage.map(at => layout.line(at).frame())
+  passage.map(at => layout.frame(at))
 }
 
 spec fn resolves(
@@ -87,7 +87,7 @@ spec fn resolves(
     and resolved.size == passage.size
     and every i, at in passage {
       resolved[i].bytes == layout.line(at).text
-        and resolved[i].frame == layout.line(at).frame()
+        and resolved[i].frame == layout.frame(at)
         and shows_all_possible(resolved[i].readings, i, frames_on(layout, passage), mapping)
         and are_from_mapping(resolved[i].readings, resolved[i].frame, mapping)
     }

@@ -17,7 +17,7 @@ const ledger = """
 
 // Writes each reading as "Inner.method:line < Outer.method:line".
 fn read(text: Str) -> List<Text> {
-  frame = Frame.parse(text) else panic("not a frame")
+  frame = Frame.parse(text, :plain) else panic("not a frame")
   resolve([frame], Mapping.parse("1.0", ledger))[0].map(calls => calls.map(describe).join(" < "))
 }
 
@@ -79,7 +79,7 @@ const screen = """
 
 // Returns the compiled methods that each line can be in.
 fn methods_of(lines: [Str]) -> List<Text> {
-  frames = lines.map(line => Frame.parse(line))
+  frames = lines.map(line => Frame.parse(line, :plain))
   resolve(frames, Mapping.parse("1.0", screen)).map(readings => {
     readings.map(calls => calls[calls.size - 1].name.trim_prefix("App.")).join("|")
   })
@@ -129,7 +129,7 @@ const outlined = """
   """
 
 fn read_call_of(callee: Str) -> List<Text> {
-  frames = [Frame.parse(callee), Frame.parse("at a.x(:27)")]
+  frames = [Frame.parse(callee, :plain), Frame.parse("at a.x(:27)", :plain)]
   resolve(frames, Mapping.parse("1.0", outlined))[1].map(calls => calls.map(describe).join(" < "))
 }
 
