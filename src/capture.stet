@@ -14,7 +14,7 @@ pub fn passages_of_capture(lines: [[u8]], process: [u8]) -> Passages {
     is_read(result, at) == (writer_at(lines, process, at) is not none)
   }
 
-  claim every at in 0..lines.size { result.crash.has(at) == is_logged_crash(lines, process, at) }
+  claim every at in 0..lines.size { result.keyed.has(at) == is_logged_crash(lines, process, at) }
 
   // No passage mixes two writers, or leaves out a line of its writer's that's not in the crash.
   claim every passage in result.others {
@@ -41,7 +41,7 @@ pub fn passages_of_capture(lines: [[u8]], process: [u8]) -> Passages {
     if crashed == writer { crash.push(at) } else { others.get_or_insert(writer, []).push(at) }
   }
 
-  Passages { crash, others: others.values() }
+  Passages { keyed: crash, others: others.values() }
 }
 
 spec fn is_passage_of(

@@ -57,7 +57,7 @@ fn Budget.spend_on_report(edit self, report: [u8], mapping: Mapping) {
 
   layout = layout_of(lines)
   var is_read = List.filled(layout.lines.size, false)
-  @spend_on_passage(layout, layout.passages.crash, edit is_read, mapping)
+  @spend_on_passage(layout, layout.passages.keyed, edit is_read, mapping)
   for passage in layout.passages.others {
     @spend_on_passage(layout, passage, edit is_read, mapping)
   }

@@ -6,14 +6,14 @@ import ./layout_spec {
   are_laid_out, ascends_below, has_main_by, is_dumped, is_main_thread, is_read,
 }
 
-// The main thread is the crash, and all other lines of the app's dumps are one passage. That parts
-// no neighbors and makes no new ones, since every stretch of either begins with a line that isn't a
+// The main thread is one passage, and all other lines of the app's dumps are another. That parts no
+// neighbors and makes no new ones, since every stretch of either begins with a line that isn't a
 // frame. Lock lines are left out, so that the frames around them are neighbors.
 pub fn passages_of_hang(lines: [[u8]], process: [u8]) -> Passages {
   claim are_laid_out(result, lines.size) and result.others.size == 1
   claim every at, text in lines {
     is_read(result, at) == (is_dumped(lines, process, at) and not is_lock_line(text))
-      and result.crash.has(at) == (is_main_thread(lines, process, at) and not is_lock_line(text))
+      and result.keyed.has(at) == (is_main_thread(lines, process, at) and not is_lock_line(text))
   }
 
   dump_start = concat(["----- pid ", process, " at "])
@@ -49,7 +49,7 @@ pub fn passages_of_hang(lines: [[u8]], process: [u8]) -> Passages {
     if is_in_main { main.push(at) } else { others.push(at) }
   }
 
-  Passages { crash: main, others: [others] }
+  Passages { keyed: main, others: [others] }
 }
 
 fn is_lock_line(line: [u8]) -> Bool {

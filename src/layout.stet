@@ -11,9 +11,13 @@ import ./prefix { Prefix, prefix_size }
 // consecutive in a passage.
 pub type Passage = List<Int>
 
-// The key and the exception come from the crash's passage alone, which is empty if there's no
-// crash. A line that's in no passage isn't read at all.
-pub data Passages { crash: Passage, others: List<Passage> = [] }
+// A line that's in no passage isn't read at all.
+pub data Passages {
+  // The key and the exception come from this alone. It's the whole of a plain report, a capture's
+  // crash or a hang's main thread. It's empty if a capture or a hang has none.
+  keyed: Passage,
+  others: List<Passage> = [],
+}
 
 pub type Layout {
   pub readonly lines: List<[u8]>,
@@ -25,7 +29,7 @@ pub type Layout {
 pub fn layout_of(take lines: List<[u8]>) -> Layout {
   claim result.lines == lines and result.format == format_of(result.lines)
   claim match result.format {
-    :plain => result.passages.crash == range_list(0, result.lines.size)
+    :plain => result.passages.keyed == range_list(0, result.lines.size)
       and result.passages.others.is_empty()
     :logcat(process) => result.passages == passages_of_capture(result.lines, process)
     :hang(process) => result.passages == passages_of_hang(result.lines, process)
@@ -37,7 +41,7 @@ pub fn layout_of(take lines: List<[u8]>) -> Layout {
 
   format = format_of(lines)
   passages = match format {
-    :plain => Passages { crash: List.filled_by(lines.size, at => at) }
+    :plain => Passages { keyed: List.filled_by(lines.size, at => at) }
     :logcat(process) => passages_of_capture(lines, process)
     :hang(process) => passages_of_hang(lines, process)
   }

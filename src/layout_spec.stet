@@ -1,4 +1,5 @@
-// Says which lines are the app's, and which of those are its crash. Only proofs use it.
+// Says which lines are the app's, and which of those are its crash or its main thread. Only proofs
+// use it.
 
 import ./format { format_of }
 import ./layout { Passages }
@@ -75,14 +76,14 @@ pub spec fn ascends_below(passage: [Int], count: Int) -> Bool {
 
 // Each passage has lines of the report, in their order, and no line is in two different ones.
 pub spec fn are_laid_out(passages: Passages, count: Int) -> Bool {
-  ascends_below(passages.crash, count) and every passage in passages.others {
+  ascends_below(passages.keyed, count) and every passage in passages.others {
     ascends_below(passage, count) and every at in passage {
-      not passages.crash.has(at)
+      not passages.keyed.has(at)
         and every other in passages.others { other == passage or not other.has(at) }
     }
   }
 }
 
 pub spec fn is_read(passages: Passages, at: Int) -> Bool {
-  passages.crash.has(at) or any passage in passages.others { passage.has(at) }
+  passages.keyed.has(at) or any passage in passages.others { passage.has(at) }
 }

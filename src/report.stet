@@ -29,7 +29,7 @@ pub fn restore(report: [u8], mapping: Mapping) -> Restored {
     replacements.size == laid_out.lines.size
       and result.text == joined(laid_out.lines, replacements)
       and keeps_other_text(laid_out, replacements)
-      and restores_frames(laid_out, laid_out.passages.crash, replacements, mapping)
+      and restores_frames(laid_out, laid_out.passages.keyed, replacements, mapping)
       and every passage in laid_out.passages.others {
         restores_frames(laid_out, passage, replacements, mapping)
       }
@@ -41,24 +41,24 @@ pub fn restore(report: [u8], mapping: Mapping) -> Restored {
   // A function's claims only hold of a call that returns. The first two here say that these calls
   // do, so that the laws in report_spec.stet can use their claims to compare two summaries.
   claim layout_of(report.split_inclusive('\n')) returns _
-  claim resolve_lines(laid_out, laid_out.passages.crash, mapping) returns _
+  claim resolve_lines(laid_out, laid_out.passages.keyed, mapping) returns _
   claim result.summary == summary_of(
-    resolve_lines(laid_out, laid_out.passages.crash, mapping),
+    resolve_lines(laid_out, laid_out.passages.keyed, mapping),
     laid_out.format,
     mapping,
   )
 
   layout = layout_of(report.split_inclusive('\n'))
-  crash = resolve_lines(layout, layout.passages.crash, mapping)
+  keyed = resolve_lines(layout, layout.passages.keyed, mapping)
 
   // This comes first, so that its copies of the names are freed before the text is built.
-  summary = summary_of(crash, layout.format, mapping)
+  summary = summary_of(keyed, layout.format, mapping)
 
   var replacements = List<Replacement>.filled(layout.lines.size, none)
-  write_frames(edit replacements, layout, layout.passages.crash, crash, mapping)
+  write_frames(edit replacements, layout, layout.passages.keyed, keyed, mapping)
   for done, passage in layout.passages.others {
     invariant keeps_other_text(layout, replacements)
-    invariant restores_frames(layout, layout.passages.crash, replacements, mapping)
+    invariant restores_frames(layout, layout.passages.keyed, replacements, mapping)
     invariant every k in 0..done {
       restores_frames(layout, layout.passages.others[k], replacements, mapping)
     }
@@ -75,16 +75,16 @@ pub fn restore(report: [u8], mapping: Mapping) -> Restored {
   Restored { text: join(layout.lines, replacements), summary }
 }
 
-fn summary_of(crash: [ResolvedLine], format: Format, mapping: Mapping) -> Summary? {
-  claim (result is none) == crash.is_empty()
+fn summary_of(keyed: [ResolvedLine], format: Format, mapping: Mapping) -> Summary? {
+  claim (result is none) == keyed.is_empty()
   claim if result is some(summary) {
-    summary == if format is :hang(_) { summarize_hang(crash) } else { summarize(crash, mapping) }
+    summary == if format is :hang(_) { summarize_hang(keyed) } else { summarize(keyed, mapping) }
   }
 
-  if crash.is_empty() { return none }
+  if keyed.is_empty() { return none }
   match format {
-    :plain | :logcat(_) => summarize(crash, mapping)
-    :hang(_) => summarize_hang(crash)
+    :plain | :logcat(_) => summarize(keyed, mapping)
+    :hang(_) => summarize_hang(keyed)
   }
 }
 

@@ -94,22 +94,22 @@ spec fn resolves(
 }
 
 // No other app, writer or thread can change a key or an exception, and nor can a line's prefix.
-pub proof fn only_the_crash_counts(a: [u8], b: [u8], mapping: Mapping) {
+pub proof fn only_the_keyed_text_counts(a: [u8], b: [u8], mapping: Mapping) {
   spec first = layout_of(a.split_inclusive('\n'))
   spec second = layout_of(b.split_inclusive('\n'))
 
   require build_of(a) == :named(mapping.build), build_of(b) == :named(mapping.build)
   require (first.format is :hang(_)) == (second.format is :hang(_))
-  require crash_text(first) == crash_text(second)
+  require keyed_text(first) == keyed_text(second)
 
   claim restore(a, mapping).summary == restore(b, mapping).summary
 
-  prove frames_on(first, first.passages.crash) == frames_on(second, second.passages.crash)
-  if resolve_lines(first, first.passages.crash, mapping) returns ours
-      and resolve_lines(second, second.passages.crash, mapping) returns theirs {
+  prove frames_on(first, first.passages.keyed) == frames_on(second, second.passages.keyed)
+  if resolve_lines(first, first.passages.keyed, mapping) returns ours
+      and resolve_lines(second, second.passages.keyed, mapping) returns theirs {
     prove ours.size == theirs.size
     prove every i, line in ours {
-      line.bytes == crash_text(first)[i] and theirs[i].bytes == crash_text(second)[i]
+      line.bytes == keyed_text(first)[i] and theirs[i].bytes == keyed_text(second)[i]
     }
 
     prove every i, line in ours { line.frame == theirs[i].frame }
@@ -132,7 +132,7 @@ pub proof fn adding_the_build_changes_no_key(a: [u8], b: [u8], mapping: Mapping)
   added_build_agrees(longer, lines, mapping.build)
   if layout_of(lines) returns _ and layout_of(longer) returns _ {
     added_build_keeps_the_crash(longer, lines)
-    only_the_crash_counts(a, b, mapping)
+    only_the_keyed_text_counts(a, b, mapping)
   }
 }
 
@@ -145,6 +145,6 @@ spec fn has_added_build(longer: [[u8]], lines: [[u8]]) -> Bool {
     }
 }
 
-spec fn crash_text(layout: Layout) -> [[u8]] {
-  layout.passages.crash.map(at => layout.line(at).text)
+spec fn keyed_text(layout: Layout) -> [[u8]] {
+  layout.passages.keyed.map(at => layout.line(at).text)
 }

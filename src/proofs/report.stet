@@ -23,12 +23,12 @@ proof fn added_build_keeps_the_crash(longer: [[u8]], lines: [[u8]]) {
   require has_added_build(longer, lines), format_of(lines) is :logcat(_)
   require layout_of(lines) returns _, layout_of(longer) returns _
   claim format_of(longer) == format_of(lines)
-  claim crash_text(layout_of(longer)) == crash_text(layout_of(lines))
+  claim keyed_text(layout_of(longer)) == keyed_text(layout_of(lines))
 
   added_build_keeps_the_format(longer, lines)
   :logcat(process) = format_of(lines) else return
-  spec before = layout_of(lines).passages.crash
-  spec after = layout_of(longer).passages.crash
+  spec before = layout_of(lines).passages.keyed
+  spec after = layout_of(longer).passages.keyed
   spec shifted = before.map(at => moved(at))
   prove every at in 0..lines.size { before.has(at) == after.has(moved(at)) } by {
     same_writer_crashed(longer, lines, process, at)
