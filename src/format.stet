@@ -1,6 +1,6 @@
 // Reads the line that says what kind of upload a report is.
 
-import ./prefix { is_number }
+import ./text { is_number }
 
 // A capture and a hang each have the app's process number, as it was written.
 pub type Format = plain | logcat([u8]) | hang([u8])

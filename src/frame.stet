@@ -3,6 +3,7 @@
 import ./format { Format }
 import ./frame_spec { spells, spells_location, spells_path }
 import ./mapping { Class, LineNumber, Mapping, parse_line_number }
+import ./text { spaces }
 
 pub data Frame {
   indent: Str,
@@ -19,7 +20,6 @@ pub data Frame {
   ending: Str,
 }
 
-const spaces = ascii_set(" \t")
 const parentheses = ascii_set("()")
 
 // Only a line that holds a whole frame and nothing else is recognized, so that a message which
@@ -51,8 +51,6 @@ pub fn Frame.class_in(self, mapping: Mapping) -> read Class? {
   if @file.starts_with("chromium-") or @file.starts_with(":com.google.android.gms") { return none }
   mapping.classes.get(@class)
 }
-
-pub fn without_indent(line: [u8]) -> [u8] { line[line.skip(0, spaces)..] }
 
 // Android's dumps of threads have a spelling of their own, besides Java's.
 fn means_native(file: Str, format: Format) -> Bool {

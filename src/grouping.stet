@@ -6,9 +6,10 @@ import codec
 import json { Json }
 import sha256
 
-import ./frame { Frame, without_indent }
+import ./frame { Frame }
 import ./mapping { Mapping }
 import ./resolve { Call, Reading }
+import ./text { is_indented_with, is_number, without_indent }
 
 // Calls further down than this say how the user got there, more than what went wrong.
 const calls_in_key = 5
@@ -139,10 +140,7 @@ fn is_elision(line: [u8]) -> Bool {
   rest.strip_suffix(" more") is some(count) and is_number(count)
 }
 
-fn is_suppressed(line: [u8]) -> Bool {
-  text = without_indent(line)
-  text.size < line.size and text.starts_with("Suppressed: ")
-}
+fn is_suppressed(line: [u8]) -> Bool { is_indented_with(line, "Suppressed: ") }
 
 fn is_heading(line: [u8]) -> Bool {
   line.starts_with(thread_prefix)
@@ -271,5 +269,3 @@ fn is_compilers_name(name: Str) -> Bool {
 fn is_accessor(method: Str) -> Bool {
   method.strip_prefix("access$") is some(number) and is_number(number)
 }
-
-fn is_number(text: [u8]) -> Bool { not text.is_empty() and text.all(byte => byte.is_digit()) }

@@ -1,10 +1,10 @@
 // Finds the app's lines in the trace of a hang.
 
-import ./frame { without_indent }
 import ./layout { Passage, Passages }
 import ./layout_spec {
   are_laid_out, ascends_below, has_main_by, is_dumped, is_main_thread, is_read,
 }
+import ./text { is_indented_with }
 
 // The main thread is one passage, and all other lines of the app's dumps are another. That parts no
 // neighbors and makes no new ones, since every stretch of either begins with a line that isn't a
@@ -52,7 +52,4 @@ pub fn passages_of_hang(lines: [[u8]], process: [u8]) -> Passages {
   Passages { keyed: main, others: [others] }
 }
 
-fn is_lock_line(line: [u8]) -> Bool {
-  text = without_indent(line)
-  text.size < line.size and text.starts_with("- ")
-}
+fn is_lock_line(line: [u8]) -> Bool { is_indented_with(line, "- ") }

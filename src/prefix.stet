@@ -1,5 +1,7 @@
 // Recognizes what logcat puts before a line, such as "01-07 10:00:00.123  4242  4260 W Bank    : ".
 
+import ./text { is_number }
+
 pub data Prefix { size: Size, process: [u8], writer: Writer }
 
 // The tag is without the spaces that pad it.
@@ -23,8 +25,6 @@ pub fn Prefix.parse(line: [u8]) -> Prefix? {
 
 // Where the line's prefix ends, supposing that it has one.
 pub fn prefix_size(line: [u8]) -> Size? { (try line.find_bytes(": ")) + 2 }
-
-pub fn is_number(text: [u8]) -> Bool { not text.is_empty() and text.all(byte => byte.is_digit()) }
 
 // Returns what stands before the first run of spaces, and what stands after it.
 fn cut_field(text: [u8]) -> ([u8], [u8])? {
