@@ -8,12 +8,12 @@
 
 import ./format { Format }
 import ./frame { Frame }
-import ./grouping { class_named_on }
 import ./layout { Layout, Line, Passage, layout_of }
 import ./layout_spec { ascends_below }
 import ./mapping { Entry, Mapping }
 import ./render { source_file }
 import ./resolve { calls_outline, candidates, entries_of }
+import ./trace_line { class_named_on }
 
 pub const max_cost = 250_000_000
 

@@ -8,8 +8,11 @@ import sha256
 
 import ./frame { Frame }
 import ./mapping { Mapping }
-import ./resolve { Call, Reading }
-import ./text { is_indented_with, is_number, without_indent }
+import ./resolve { Call, Reading, ResolvedLine }
+import ./text { is_number, without_indent }
+import ./trace_line {
+  exception_in, is_class, is_elision, is_heading, is_suppressed, without_thread,
+}
 
 // Calls further down than this say how the user got there, more than what went wrong.
 const calls_in_key = 5
@@ -18,10 +21,6 @@ const calls_in_key = 5
 const synthetic_marks: List<Text> = [
   "$$ExternalSynthetic", "$$InternalSynthetic", "$$Lambda$", "$r8$lambda$", "-$$Nest$",
 ]
-
-const thread_prefix = `Exception in thread "`
-
-pub data ResolvedLine { bytes: [u8], frame: Frame?, readings: List<Reading> }
 
 pub data Summary { key: Text, exception: Text? }
 
@@ -115,10 +114,6 @@ fn sections_of(lines: [ResolvedLine], mapping: Mapping) -> List<Section> {
   sections
 }
 
-pub fn class_named_on(line: [u8], mapping: Mapping) -> Text? {
-  exception_in(line.strip_prefix("Caused by: ") else without_thread(line), mapping)
-}
-
 // Takes the line's class if it's the best so far, and returns whether it leaves no doubt. A name
 // with no dot does leave some, since a header such as "id: 7" may happen to be a short name.
 fn Section.consider(edit self, line: [u8], mapping: Mapping) -> Bool {
@@ -130,61 +125,6 @@ fn Section.consider(edit self, line: [u8], mapping: Mapping) -> Bool {
 
 fn is_named_as_exception(class: Str) -> Bool {
   class.ends_with("Exception") or class.ends_with("Error")
-}
-
-// Java ends a cause's stack with a line such as "... 3 more", which may be all that it has.
-fn is_elision(line: [u8]) -> Bool {
-  claim result == spells_elision(line.trim())
-
-  rest = line.trim().strip_prefix("... ") else return false
-  rest.strip_suffix(" more") is some(count) and is_number(count)
-}
-
-fn is_suppressed(line: [u8]) -> Bool { is_indented_with(line, "Suppressed: ") }
-
-fn is_heading(line: [u8]) -> Bool {
-  line.starts_with(thread_prefix)
-    or (line.starts_with("Thread ") and line.trim_end().ends_with(":"))
-}
-
-fn without_thread(line: [u8]) -> [u8] {
-  rest = line.strip_prefix(thread_prefix) else return line
-  rest.cut_bytes(`" `).1 else line
-}
-
-// Reads the class from "a.b: message". Any class outside the mapping has to look like
-// "java.lang.Error", so that a header such as "Device: Pixel" or "os.name: Linux" isn't taken for
-// one.
-fn exception_in(line: [u8], mapping: Mapping) -> Text? {
-  claim if result is some(class) { is_class(class, mapping) }
-
-  // No bytes that a cut took off this line could have made it name another class.
-  claim every lost: List<u8> {
-    if result is not none and not line.ends_with("\n") {
-      (line + lost).cut(':').0 == line.cut(':').0
-    }
-  }
-
-  (head, message) = line.cut(':')
-  if message is none and not line.ends_with("\n") { return none }
-
-  name = try head.trim().utf8()
-  if mapping.classes.get(name) is some(class) { return class.name }
-  if looks_like_class(name) { name } else { none }
-}
-
-// Any character outside ASCII counts as a letter.
-fn looks_like_class(name: [u8]) -> Bool {
-  claim result == spells_class(name)
-
-  var is_within_part = false
-  for byte in name {
-    can_begin_part = byte.is_letter() or byte is '_' | '$' or byte >= 0x80
-    if not (can_begin_part or (is_within_part and byte is '0'..='9' | '.')) { return false }
-    is_within_part = byte != '.'
-  }
-
-  name.cut_last('.').1 is some(['A'..='Z', ..])
 }
 
 // The platform's frames vary with its version, so they count only in a stack with none of the

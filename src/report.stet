@@ -6,13 +6,14 @@ import ./build { all_name, build_of, build_on }
 import ./format { Format, format_of }
 import ./frame { Frame }
 import ./frame_spec { is_a_vendors }
-import ./grouping { ResolvedLine, Summary, is_class, summarize, summarize_hang }
+import ./grouping { Summary, summarize, summarize_hang }
 import ./layout { Layout, Passage, layout_of }
 import ./layout_spec { ascends_below, crashed_by, is_the_apps }
 import ./mapping { Entry, LineNumber, Mapping }
 import ./prefix { Prefix }
 import ./render { names, names_every_call, render, rendering }
-import ./resolve { Reading, are_from_mapping, may_be_in, resolve, shows_all_possible }
+import ./resolve { Reading, ResolvedLine, are_from_mapping, may_be_in, resolve, shows_all_possible }
+import ./trace_line { is_class }
 
 pub data Restored { text: List<u8>, summary: Summary? }
 

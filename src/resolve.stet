@@ -13,6 +13,9 @@ pub data Call { name: Text, line: LineNumber?, is_synthesized: Bool = false }
 // One way to read a frame: its calls, with the innermost first.
 pub type Reading = List<Call>
 
+// A line of a report without its prefix, and the readings that `resolve` gave it.
+pub data ResolvedLine { bytes: [u8], frame: Frame?, readings: List<Reading> }
+
 // Takes the frame on each line of a report, or none for other text, and gives each line's readings.
 // A line has none unless it's a frame in one of the mapping's classes.
 pub fn resolve(frames: [Frame?], mapping: Mapping) -> List<List<Reading>> {
