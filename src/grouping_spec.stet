@@ -3,60 +3,11 @@
 
 part of grouping
 
-type Name = List<u8>
+pub type Name = List<u8>
 
-// All that a line of a report can contribute.
-spec type Meaning =
-  | frame(Calls)
-  | unrecognized_frame
-  | cause(Name?)
-  | suppressed
-  | elision(Mention?)
-  | heading(Mention?)
-  | text(Mention?)
+pub spec data Calls { mapped: List<Name> = [], unmapped: List<Name> = [] }
 
-// A class's readable name, and whether the report writes that class with a dot.
-spec data Mention { class: Name, has_dot: Bool }
-
-spec data Calls { mapped: List<Name> = [], unmapped: List<Name> = [] }
-spec data Stack { exception: Name? = none, frames: List<Calls> = [] }
-
-spec data Crash {
-  earlier: List<Stack> = [],
-  last: Stack = Stack {},
-  // The last stack takes no more frames.
-  has_ended: Bool = false,
-  is_searching: Bool = true,
-  // There has been a frame, or the class at which the search stops.
-  has_begun: Bool = false,
-  // Another thread's heading has come.
-  is_over: Bool = false,
-}
-
-spec fn meanings_of(lines: [ResolvedLine], mapping: Mapping) -> [Meaning] {
-  lines.map(line => meaning_of(line, mapping))
-}
-
-spec fn meaning_of(line: ResolvedLine, mapping: Mapping) -> Meaning {
-  if line.frame is not none { return :frame(calls_on(line)) }
-  if without_indent(line.bytes).starts_with("at ") { return :unrecognized_frame }
-  if line.bytes.strip_prefix("Caused by: ") is some(cause) {
-    return :cause(exception_in(cause, mapping))
-  }
-
-  if is_suppressed(line.bytes) { return :suppressed }
-  if is_heading(line.bytes) { return :heading(mention_on(line, mapping)) }
-  if is_elision(line.bytes) { return :elision(mention_on(line, mapping)) }
-  :text(mention_on(line, mapping))
-}
-
-spec fn mention_on(line: ResolvedLine, mapping: Mapping) -> Mention? {
-  text = without_thread(line.bytes)
-  class = exception_in(text, mapping) else return none
-  Mention { class, has_dot: text.cut(':').0.has('.') }
-}
-
-spec fn calls_on(line: ResolvedLine) -> Calls {
+pub spec fn calls_on(line: ResolvedLine) -> Calls {
   Calls { mapped: counted(line.readings), unmapped: unmapped_call(line) }
 }
 
@@ -78,54 +29,6 @@ spec fn written(reading: Reading) -> List<Name> {
   reading.filter(call => not is_added_by_compiler(call)).map(call => call.name)
 }
 
-spec fn crash_of(lines: [Meaning]) -> Crash {
-  decreases lines.size
-
-  line = lines.last() else return Crash {}
-  crash_of(lines[..lines.size - 1]).with_line(line)
-}
-
-spec fn Crash.with_line(self, line: Meaning) -> Crash {
-  if @is_over or (@has_begun and line is :heading(_)) { return Crash { ..self, is_over: true } }
-
-  match line {
-    :frame(calls) => {
-      frames = if @has_ended { @last.frames } else { @last.frames + [calls] }
-      Crash { ..self, last: Stack { ..@last, frames }, is_searching: false, has_begun: true }
-    }
-    :unrecognized_frame => self
-    :cause(exception) => Crash {
-      earlier: @stacks(),
-      last: Stack { exception },
-      is_searching: false,
-      has_begun: @has_begun,
-    }
-    :suppressed => Crash { ..self, has_ended: true, is_searching: false }
-    :elision(_) if not @earlier.is_empty() => Crash { ..self, has_ended: true }
-    :elision(mention) | :heading(mention) | :text(mention) => {
-      if not @last.frames.is_empty() { return Crash { ..self, has_ended: true } }
-      if @is_searching and mention is some(named) { @with_mention(named) } else { self }
-    }
-  }
-}
-
-// The exception is the first class with a dot and the ending, or else the last with the ending, or
-// else the last of all.
-spec fn Crash.with_mention(self, mention: Mention) -> Crash {
-  taken = Crash { ..self, last: Stack { exception: mention.class } }
-  if has_ending(mention.class) {
-    return Crash { ..taken, is_searching: not mention.has_dot, has_begun: mention.has_dot }
-  }
-
-  if has_ending(@last.exception) { self } else { taken }
-}
-
-spec fn has_ending(class: Name?) -> Bool {
-  class is some(name) and (name.ends_with("Exception") or name.ends_with("Error"))
-}
-
-spec fn Crash.stacks(self) -> List<Stack> { @earlier + [@last] }
-
 spec fn top_five(frames: [Calls]) -> List<Name> {
   mapped = mapped_in(frames)
   all = if mapped.is_empty() { unmapped_in(frames) } else { mapped }
@@ -142,13 +45,6 @@ spec fn describes(chain: [Thrown], stacks: [Stack]) -> Bool {
   }
 }
 
-spec fn stacks_in(sections: [Section]) -> List<Stack> {
-  sections.map(section => Stack {
-    exception: section.exception,
-    frames: section.frames.map(line => calls_on(line)),
-  })
-}
-
 // Two reports whose lines mean the same have one key, whatever their mappings.
 pub proof fn same_meaning_same_key(
   a: [ResolvedLine],
@@ -158,15 +54,6 @@ pub proof fn same_meaning_same_key(
 ) {
   require meanings_of(a, mapping_a) == meanings_of(b, mapping_b)
   claim summarize(a, mapping_a) == summarize(b, mapping_b)
-}
-
-// Nothing below a crash's end changes it.
-proof fn end_is_final(lines: [Meaning], end: Int) {
-  require 0 <= end <= lines.size, crash_of(lines[..end]).is_over
-  decreases lines.size
-  claim crash_of(lines) == crash_of(lines[..end])
-
-  if end < lines.size { end_is_final(lines[..lines.size - 1], end) }
 }
 
 // A frame's meaning doesn't depend on its lines, on the compiler's methods within a reading, or on
