@@ -104,7 +104,7 @@ fn Budget.spend_on_line(
 
   frame = Frame.parse(line.text, format) else {
     @spend_on_text(line.size())
-    if class_named_on(line.text, mapping) is some(name) { @spend(name_cost(name)) }
+    if class_named_on(line.text, mapping) is some(class) { @spend(name_cost(class.name)) }
     return []
   }
 

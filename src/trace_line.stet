@@ -1,14 +1,33 @@
-// Recognizes the lines of a trace that aren't frames, and the classes that they name.
+// Recognizes what kind of line a trace has, and which class it names.
 
 part trace_line_spec
 
 import ./mapping { Mapping }
-import ./text { is_indented_with, is_number }
+import ./resolve { ResolvedLine }
+import ./text { is_indented_with, is_number, without_indent }
 
+const cause_prefix = "Caused by: "
 const thread_prefix = `Exception in thread "`
 
-pub fn class_named_on(line: [u8], mapping: Mapping) -> Text? {
-  exception_in(line.strip_prefix("Caused by: ") else without_thread(line), mapping)
+pub type LineKind = frame | unrecognized_frame | cause | suppressed | heading | elision | text
+
+pub fn kind_of(line: ResolvedLine) -> LineKind {
+  if line.frame is not none { return :frame }
+  if without_indent(line.bytes).starts_with("at ") { return :unrecognized_frame }
+  if line.bytes.starts_with(cause_prefix) { return :cause }
+  if is_suppressed(line.bytes) { return :suppressed }
+  if is_heading(line.bytes) { return :heading }
+  if is_elision(line.bytes) { :elision } else { :text }
+}
+
+// A class's readable name, and whether the line writes that class with a dot.
+pub data NamedClass { name: Text, has_dot: Bool }
+
+// Every class in a key is found here. The cost calls this too, since a short name in a report may
+// stand for a very long one, which has to be paid for.
+pub fn class_named_on(line: [u8], mapping: Mapping) -> NamedClass? {
+  text = line.strip_prefix(cause_prefix) else without_thread(line)
+  NamedClass { name: try exception_in(text, mapping), has_dot: text.cut(':').0.has('.') }
 }
 
 // Java ends a cause's stack with a line such as "... 3 more", which may be all that it has.
