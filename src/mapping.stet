@@ -92,14 +92,14 @@ data MethodLine { signature: Signature, short_name: Str, entry_at: Int, origin_a
 type Reader {
   classes: Map<Text, Class> = Map(),
   source_files: Map<Text, Text> = Map(),
-  // The short name of the method on the line above, not counting comments.
-  previous_method: Text? = none,
-  // These two are about the current class alone.
+  // The rest is about the current class alone.
   method_lines: List<MethodLine> = [],
+  // The last of those is the line above, not counting comments and blank lines.
+  is_below_method: Bool = false,
   synthesized: Set<(Text, Signature)> = Set(),
 }
   // What the reader looks up again is still there.
-  claim if @previous_method is some(name) { not current_entries(@classes, name).is_empty() }
+  claim if @is_below_method { not @method_lines.is_empty() }
   claim every line in @method_lines { has_origin(@classes, line) }
 
 spec fn current_entries(classes: Map<Text, Class>, short_name: Str) -> [Entry] {
@@ -133,7 +133,7 @@ fn Reader.read_line(edit self, line: Str) {
   } else if left.has('(') or left.has(')') {
     @read_method(left, right)
   } else if left.has(' ') and not @classes.is_empty() {
-    @previous_method = none  // This is a field, which no frame names.
+    @is_below_method = false  // This is a field, which no frame names.
   } else {
     fail BadLine {}
   }
@@ -144,7 +144,6 @@ fn Reader.read_class(edit self, name: Str, short_name: Str) {
   if short_name.is_empty() or @classes.has(short_name) { fail BadLine {} }
   @close_class()
   @classes[short_name] = Class { name, methods: Map() }
-  @previous_method = none
 }
 
 // A mark also covers its method's earlier lines, so marks are applied once their class has ended.
@@ -152,19 +151,21 @@ fn Reader.close_class(edit self) {
   if not @synthesized.is_empty() {
     synthesized = replace(edit @synthesized, Set())
     for line in copy @method_lines {
-      edit origin = @origin_on(line) else panic("a method's line has an origin")
+      edit entry = @entry_on(line) else panic("a method's line has an entry")
+      edit origin = entry.origins[line.origin_at]
       origin.is_synthesized = synthesized.has((origin.name, line.signature))
     }
   }
 
   @method_lines.clear()
+  @is_below_method = false
 }
 
 fn Reader.read_method(edit self, description: Str, short_name: Str) {
   from description, short_name
 
-  follows_same_name = @previous_method == short_name
-  edit class = @current_class()
+  follows_same_name = @is_below_method and @method_lines.last()?.short_name == short_name
+  edit class = @current_class() else fail BadLine {}
   (range, origin, signature) = parse_method(description, class.name) else fail BadLine {}
   edit entries = class.methods.get_or_insert(short_name, [])
 
@@ -179,7 +180,7 @@ fn Reader.read_method(edit self, description: Str, short_name: Str) {
   entry_at = entries.size - 1
   origin_at = entries[entry_at].origins.size - 1
   @method_lines.push(MethodLine { signature, short_name, entry_at, origin_at })
-  @previous_method = short_name
+  @is_below_method = true
 }
 
 // R8 puts further facts in comments, as JSON objects. Those that aren't known here are skipped. One
@@ -204,25 +205,25 @@ fn Reader.read_fact(edit self, fact: json.Node) -> Bool {
   id = fact.at("id").as_text() else return false
   match id {
     "sourceFile" => {
-      name = copy @current_class().name
-      @source_files[name] = fact.at("fileName").text()
+      class = @current_class() else fail BadLine {}
+      @source_files[class.name] = fact.at("fileName").text()
     }
     "calls" => {
       methods = fact.at("methods").decode<List<Text>>()
-      @with_current_entry((edit entry) => entry.callees = (entry.callees.take() else []) + methods)
+      @with_entry_above((edit entry) => entry.callees = (entry.callees.take() else []) + methods)
     }
     "com.android.tools.r8.synthesized" => {
-      if @previous_method is not none and @method_lines.last() is some(line) {
-        name = @with_current_entry((edit entry) => copy entry.method())
+      if @is_below_method and @method_lines.last() is some(line) {
+        name = @with_entry_above((edit entry) => copy entry.method())
         @synthesized.add((name, line.signature))
       }
     }
-    "com.android.tools.r8.outline" => @with_current_entry((edit entry) => entry.is_outline = true)
+    "com.android.tools.r8.outline" => @with_entry_above((edit entry) => entry.is_outline = true)
     "com.android.tools.r8.outlineCallsite" => {
       for key, in_caller in fact.at("positions").decode<Map<Text, LineNumber>>() {
         in_outline = parse_line_number(key) else fail BadLine {}
         position = OutlinedLine { in_outline, in_caller }
-        @with_current_entry((edit entry) => entry.outlined_lines.push(position))
+        @with_entry_above((edit entry) => entry.outlined_lines.push(position))
       }
     }
     else => return false
@@ -231,24 +232,21 @@ fn Reader.read_fact(edit self, fact: json.Node) -> Bool {
   true
 }
 
-fn Reader.current_class(self) -> edit Class fails BadLine {
-  if @classes.is_empty() { fail BadLine {} }
-  @classes.value_at(@classes.size - 1)
+fn Reader.current_class(self) -> edit Class? {
+  if @classes.is_empty() { none } else { @classes.value_at(@classes.size - 1) }
 }
 
-fn Reader.with_current_entry<T>(edit self, action: fn(edit Entry) -> T) -> T fails BadLine {
-  short_name = @previous_method else fail BadLine {}
-  edit entries =
-    @current_class().methods.get(short_name) else panic("the previous method is listed")
-  edit entry = entries.last() else panic("the previous method has an entry")
+fn Reader.with_entry_above<T>(edit self, action: fn(edit Entry) -> T) -> T fails BadLine {
+  if not @is_below_method { fail BadLine {} }
+  line = @method_lines[@method_lines.size - 1]
+  edit entry = @entry_on(line) else panic("a method's line has an entry")
   action(edit entry)
 }
 
-fn Reader.origin_on(self, line: MethodLine) -> edit Origin? {
-  if @classes.is_empty() { return none }
-  edit entries = try @classes.value_at(@classes.size - 1).methods.get(line.short_name)
-  edit entry = try entries.get(line.entry_at)
-  entry.origins.get(line.origin_at)
+fn Reader.entry_on(self, line: MethodLine) -> edit Entry? {
+  edit class = try @current_class()
+  edit entries = try class.methods.get(line.short_name)
+  entries.get(line.entry_at)
 }
 
 // Reads `1:3:void post(int):40:42`, in which the numbers at either end are optional. A method
