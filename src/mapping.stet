@@ -183,53 +183,67 @@ fn Reader.read_method(edit self, description: Str, short_name: Str) {
   @is_below_method = true
 }
 
-// R8 puts further facts in comments, as JSON objects. Those that aren't known here are skipped. One
-// that isn't whole, or has text after it, may have lost a fact or swallowed the next line.
+// R8 puts further facts in comments, as JSON objects. Kinds that aren't known here are skipped.
+table FactKind     | id: Str {
+  source_file      | "sourceFile"
+  calls            | "calls"
+  synthesized      | "com.android.tools.r8.synthesized"
+  outline          | "com.android.tools.r8.outline"
+  outline_callsite | "com.android.tools.r8.outlineCallsite"
+}
+
+fn kind_of(fact: json.Node) -> FactKind? {
+  id = try fact.at("id").as_text()
+  FactKind.all.first_where(kind => kind.id == id)
+}
+
+// An object that isn't whole, or has text after it, may have lost a fact or swallowed the next
+// line.
 fn Reader.read_comment(edit self, comment: Str) {
   if not comment.starts_with(`{`) { return }
 
-  var repeats_a_name = false
+  // `parse` also refuses an object that repeats a field's name, since there's no telling which of
+  // the values is meant. That does no harm in one that's skipped anyway.
   document = json.parse(comment) catch _ {
-    repeats_a_name = true
-    options = json.Options { allow_duplicates: true, keep_deeper_raw: true }
-    json.parse_with(comment, options) catch _ { fail BadLine {} }
+    if is_whole_and_unknown(comment) { return }
+    fail BadLine {}
   }
 
-  // JSON lets an object repeat a name, but there's no telling which of the values is meant.
-  is_known = @read_fact(document.root()) catch json.Error(_) { fail BadLine {} }
-  if is_known and repeats_a_name { fail BadLine {} }
+  kind = kind_of(document.root()) else return
+  @read_fact(kind, document.root()) catch json.Error(_) { fail BadLine {} }
 }
 
-// Returns whether the fact is of a known kind.
-fn Reader.read_fact(edit self, fact: json.Node) -> Bool {
-  id = fact.at("id").as_text() else return false
-  match id {
-    "sourceFile" => {
+// This accepts what `json.parse` does, and repeated names too. Without `keep_deeper_raw`, it would
+// refuse an object that's nested over 100 levels deep, which `json.parse` doesn't.
+fn is_whole_and_unknown(comment: Str) -> Bool {
+  options = json.Options { allow_duplicates: true, keep_deeper_raw: true }
+  document = json.parse_with(comment, options) catch _ { return false }
+  kind_of(document.root()) is none
+}
+
+fn Reader.read_fact(edit self, kind: FactKind, fact: json.Node) {
+  match kind {
+    :source_file => {
       class = @current_class() else fail BadLine {}
       @source_files[class.name] = fact.at("fileName").text()
     }
-    "calls" => {
+    :calls => {
       methods = fact.at("methods").decode<List<Text>>()
       @with_entry_above((edit entry) => entry.callees = (entry.callees.take() else []) + methods)
     }
-    "com.android.tools.r8.synthesized" => {
-      if @is_below_method and @method_lines.last() is some(line) {
-        name = @with_entry_above((edit entry) => copy entry.method())
-        @synthesized.add((name, line.signature))
-      }
+    :synthesized => if @is_below_method and @method_lines.last() is some(line) {
+      name = @with_entry_above((edit entry) => copy entry.method())
+      @synthesized.add((name, line.signature))
     }
-    "com.android.tools.r8.outline" => @with_entry_above((edit entry) => entry.is_outline = true)
-    "com.android.tools.r8.outlineCallsite" => {
+    :outline => @with_entry_above((edit entry) => entry.is_outline = true)
+    :outline_callsite => {
       for key, in_caller in fact.at("positions").decode<Map<Text, LineNumber>>() {
         in_outline = parse_line_number(key) else fail BadLine {}
         position = OutlinedLine { in_outline, in_caller }
         @with_entry_above((edit entry) => entry.outlined_lines.push(position))
       }
     }
-    else => return false
   }
-
-  true
 }
 
 fn Reader.current_class(self) -> edit Class? {

@@ -39,6 +39,7 @@ test "objects of unknown kinds and other comments are skipped" {
     `# see {id: calls}`,
     `# {"id":"new.kind","size":1,"size":2}`,
     `# {"id":"new.kind","deep":` + "[".repeat(200) + "]".repeat(200) + "}",
+    `# {"id":"new.kind","size":1,"size":2,"deep":` + "[".repeat(200) + "]".repeat(200) + "}",
   )
   expect plain([npe, post], "{ledger}\n{comment}\n").key == plain_key
 }
