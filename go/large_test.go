@@ -1,5 +1,7 @@
 //go:build !race
 
+// Tests of large streams, reports and mappings that come out in full.
+
 package retrace
 
 import (
@@ -8,39 +10,6 @@ import (
 	"strings"
 	"testing"
 )
-
-// largeTable has about 3 KB for each class. A class has 20 methods with one short name, and each
-// method has one inlined call.
-func largeTable(classes int) []byte {
-	var table bytes.Buffer
-	for class := range classes {
-		fmt.Fprintf(&table, "com.bank.feature.payments.Screen%d -> p.c%d:\n", class, class)
-		fmt.Fprintf(&table, "# {\"id\":\"sourceFile\",\"fileName\":\"Screen%d.kt\"}\n", class)
-		for line := 1; line <= 20; line++ {
-			fmt.Fprintf(&table, "    %d:%d:long com.bank.core.Money.round(java.math.BigDecimal,int):7:7 -> a\n", line, line)
-			fmt.Fprintf(&table, "    %d:%d:void step%d(android.content.Context,java.lang.String):%d -> a\n", line, line, line, 100+line)
-		}
-	}
-	return table.Bytes()
-}
-
-// expectOutput runs a stream whose builds all have this table, and returns how many keys it had.
-func expectOutput(t *testing.T, table []byte, input, want string) int {
-	t.Helper()
-	var output strings.Builder
-	keys := map[string]bool{}
-	load := func(string) ([]byte, error) { return table, nil }
-	err := open(t, "").Run(strings.NewReader(input), load, func(event Event) error {
-		output.WriteString(event.Text)
-		keys[event.Key] = true
-		return nil
-	})
-	expectError(t, err, nil)
-	if output.String() != want {
-		t.Errorf("the output has %d bytes, and differs from the %d expected", output.Len(), len(want))
-	}
-	return len(keys)
-}
 
 func TestManyReportsWithALargeMapping(t *testing.T) {
 	const classes, reports, depth = 35_000, 50_000, 20
@@ -107,4 +76,20 @@ func TestThousandsOfCandidatesInEveryFrame(t *testing.T) {
 	expectOutput(t, table.Bytes(),
 		header+strings.Repeat("at a.a()\n", depth)+fmt.Sprintf("at a.a(:%d)\n", depth),
 		want+fmt.Sprintf("at App.m%d(App.java:%d)\n", depth, depth))
+}
+
+func TestACaptureOfManyThreads(t *testing.T) {
+	var lines string
+	for _, text := range []string{"FATAL EXCEPTION: main\n", npe + "\n", post} {
+		lines += logged("4242", "4242", "AndroidRuntime", text)
+	}
+	others := numbered(logged("4242", "9N", "AndroidRuntime", undo), 100_000)
+	if key := expectAllRestored(t, reportIn("logcat", lines+others+others)); key != plainKey {
+		t.Errorf("got the key %q, want that of the plain report", key)
+	}
+}
+
+func TestAHangOfManyLocksAndThreads(t *testing.T) {
+	thread := "----- pid 4242 at noon\n\"main\" tid=1\n" + post
+	expectAllRestored(t, reportIn("hang", thread+strings.Repeat("\t- locked\n", 200_000)+post+strings.Repeat(thread, 100_000)))
 }

@@ -1,5 +1,5 @@
 #!/bin/sh
-# Restores the costliest reports that the limit lets through. Run it from the project's top.
+# Restores the costliest reports that the limit on cost lets through. Run it from the project's top.
 set -e
 
 stet build --lib c retrace.stet -o go/lib

@@ -1,5 +1,7 @@
 //go:build !race
 
+// Tests of LimitReportMemory, the last resort for a report that the limit on cost let through.
+
 package retrace
 
 import (

@@ -1,5 +1,7 @@
 //go:build slow && !race
 
+// Tests of the costliest reports that the limit on cost lets through. slow/limit.sh runs them.
+
 package retrace
 
 import (

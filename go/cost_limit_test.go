@@ -1,5 +1,7 @@
 //go:build !race
 
+// Tests of the limit on cost, which decides whether a report is restored or is too large.
+
 package retrace
 
 import (
@@ -9,67 +11,6 @@ import (
 	"testing"
 )
 
-const (
-	npe       = "java.lang.NullPointerException"
-	wideFrame = "\tat w.a(Unknown Source)\n"
-)
-
-// numbered repeats text for each N from 1 to count.
-func numbered(text string, count int) string {
-	var all strings.Builder
-	for n := 1; n <= count; n++ {
-		all.WriteString(strings.ReplaceAll(text, "N", fmt.Sprint(n)))
-	}
-	return all.String()
-}
-
-func wideClass(entry string) string { return "com.bank.Wide -> w:\n" + numbered(entry, 2000) }
-
-func listOfCalls(others int) string {
-	return `# {"id":"calls","methods":[` + numbered(`"x.Y.zN",`, others) + `"com.bank.Wide.m"]}` + "\n"
-}
-
-func crashWith(lines string) string {
-	return reportWith("Build: 1\n" + npe + "\n" + strings.TrimSuffix(lines, "\n"))
-}
-
-// betweenPlainReports returns a report's event, and expects it to leave those around it unharmed.
-func betweenPlainReports(t *testing.T, r *Restorer, classes, report string) Event {
-	t.Helper()
-	var events []Event
-	loads := 0
-	load := func(string) ([]byte, error) {
-		loads++
-		return []byte("com.bank.Ledger -> a:\n 1:3:void post():40:42 -> a\n" + classes), nil
-	}
-	plain := crashWith("\tat a.a(SourceFile:1)")
-	expectError(t, r.Run(strings.NewReader(plain+report+plain), load, func(event Event) error {
-		events = append(events, event)
-		return nil
-	}), nil)
-	if len(events) != 3 || loads != 1 {
-		t.Fatalf("got %d events and %d loads, want 3 and 1", len(events), loads)
-	}
-
-	want := Event{
-		Kind: Report, Status: Restored, Build: "1", Original: plain,
-		Text: crashWith("\tat com.bank.Ledger.post(Ledger.java:40)"),
-		Key:  "0eca3ba6c67fd9831baf372a444f65fd", Exception: npe,
-	}
-	if events[0] != want || events[2] != want {
-		t.Fatalf("got %#v and %#v, want %#v", events[0], events[2], want)
-	}
-	return events[1]
-}
-
-func expectTooLarge(t *testing.T, r *Restorer, classes, report string) {
-	t.Helper()
-	got := betweenPlainReports(t, r, classes, report)
-	if got != (Event{Kind: Report, Status: TooLarge, Build: "1", Original: report, Text: report}) {
-		t.Errorf("got the status %q and the key %q, want the report unchanged and too large", got.Status, got.Key)
-	}
-}
-
 func TestACostlyReportLosesNoOthers(t *testing.T) {
 	expectTooLarge(t, open(t, ""), wideClass("N:N:void mN() -> a\n"), crashWith(strings.Repeat(wideFrame, 15_000)))
 }
@@ -77,6 +18,24 @@ func TestACostlyReportLosesNoOthers(t *testing.T) {
 // Each of the frame's readings repeats its indent, which would make 1.2 GB.
 func TestASmallUploadCannotTakeGigabytes(t *testing.T) {
 	report := crashWith(strings.Repeat(" ", 600_000) + "at w.a(Unknown Source)")
+	expectTooLarge(t, open(t, ""), wideClass("N:N:void mN() -> a\n"), report)
+}
+
+// Each of the frame's readings repeats its prefix, which would make 1.2 GB.
+func TestALongTagCostsMuchOnlyIfItIsTheApps(t *testing.T) {
+	wide, tag := wideClass("N:N:void mN() -> a\n"), strings.Repeat("T", 600_000)
+	expectTooLarge(t, open(t, ""), wide, reportIn("logcat", logged("4242", "4242", tag, wideFrame)))
+
+	report := reportIn("logcat", logged("424", "4242", tag, wideFrame))
+	got := betweenPlainReports(t, open(t, ""), wide, report)
+	if got != (Event{Kind: Report, Status: Restored, Build: "1", Original: report, Text: report}) {
+		t.Errorf("got the status %q and the key %q, want the report restored and unchanged", got.Status, got.Key)
+	}
+}
+
+func TestACaptureThatIsTooLargeKeepsItsLoggedBuild(t *testing.T) {
+	frames := strings.Repeat(logged("4242", "4242", "AndroidRuntime", wideFrame), 2000)
+	report := reportWith("Format: logcat 4242\n" + frames + logged("4242", "4260", "Bank", "Build: 1"))
 	expectTooLarge(t, open(t, ""), wideClass("N:N:void mN() -> a\n"), report)
 }
 
@@ -94,7 +53,7 @@ func TestAReportThatIsTooLargeCountsAsAUseOfItsMapping(t *testing.T) {
 	var got []Status
 	load := func(build string) ([]byte, error) {
 		asked = append(asked, build)
-		return []byte("com.bank.Ledger -> a:\n 1:3:void post():40:42 -> a\n 4:6:void undo():50:52 -> b\n"), nil
+		return []byte(ledger + undoEntry), nil
 	}
 	expectError(t, open(t, "").Run(strings.NewReader(input), load, func(event Event) error {
 		got = append(got, event.Status)
