@@ -18,15 +18,12 @@ import (
 func TestAReportJustWithinTheLimitFitsInMemoryAndTime(t *testing.T) {
 	for stage, s := range swellings() {
 		t.Run(stage, func(t *testing.T) {
-			within := largest(func(parts int) bool { return !isTooLarge(t, s.classes, s.report(parts)) })
-			if within == 0 {
-				t.Fatal("even one part is too large")
+			parts, taken := restoreAtTheLimit(t, s.grow, math.MaxInt)
+			if parts == 0 {
+				t.Error("even one part is too large")
 			}
-
-			start := time.Now()
-			got := betweenPlainReports(t, open(t, ""), s.classes, s.report(within))
-			if taken := time.Since(start); got.Status != Restored || taken > 5*time.Second {
-				t.Errorf("%d parts got the status %q after %v", within, got.Status, taken)
+			if taken > 5*time.Second {
+				t.Errorf("%d parts took %v", parts, taken)
 			}
 		})
 	}
@@ -52,7 +49,9 @@ func TestDrawnShapesJustWithinTheLimitFitInMemory(t *testing.T) {
 			for range 3 {
 				*s.sizes()[oneOf(random, names...)] = int(math.Pow(64, random.Float64()))
 			}
-			expectRestoredAtTheLimit(t, s, oneOf(random, names...))
+			size := oneOf(random, names...)
+			t.Logf("the shape is %+v, and %q grows", s, size)
+			restoreAtTheLimit(t, s.growing(size), megabyte)
 		})
 	}
 }

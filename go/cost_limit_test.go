@@ -45,7 +45,9 @@ func TestMillionsOfEmptyLinesAreTooLarge(t *testing.T) {
 
 // There's room for two mappings, so build 3 takes the place of build 2, and not of build 1.
 func TestAReportThatIsTooLargeCountsAsAUseOfItsMapping(t *testing.T) {
-	crash := func(build string) string { return reportWith("Build: " + build + "\n" + npe + "\n\tat a.a(SourceFile:1)") }
+	crash := func(build string) string {
+		return reportWith("Build: " + build + "\n" + npe + "\n\tat a.a(SourceFile:1)")
+	}
 	tooLarge := reportWith("Build: 1" + strings.Repeat("\n", 2_200_000))
 	input := crash("1") + crash("2") + tooLarge + crash("3") + crash("1") + crash("2")
 
@@ -91,48 +93,13 @@ func TestAMillionOrdinaryFramesAreRestored(t *testing.T) {
 	}
 }
 
-// A swelling is a report that grows costly by repeating one part.
-type swelling struct{ classes, before, part, after string }
-
-func (s swelling) report(parts int) string {
-	return crashWith(s.before + strings.Repeat(s.part, parts) + s.after)
-}
-
-func (s swelling) partsInAMegabyte() int { return 1_000_000 / len(s.part) }
-
-// swellings has one for each kind of work in restoring. Several never have a large text.
-func swellings() map[string]swelling {
-	wide, long := wideClass("N:N:void mN() -> a\n"), strings.Repeat("x", 20_000)
-	callOfOutline := func(position string, count int) string {
-		return "5000:5000:void pay() -> a\n" + `# {"id":"com.android.tools.r8.outlineCallsite","positions":{` +
-			numbered(position+",", count) + `"0":1}}` + "\n"
-	}
-	return map[string]swelling{
-		"search":         {classes: "W -> w:\n" + numbered("N:N:void m() -> a\n", 100_000), part: "at w.a(:1)\n"},
-		"candidates":     {classes: wideClass("N:N:void m() -> a\n"), part: "at w.a()\n"},
-		"readings":       {classes: wide, part: "at w.a()\n"},
-		"marks":          {classes: wide + `# {"id":"com.android.tools.r8.synthesized"}`, part: "at w.a()\n"},
-		"outlines":       {classes: wide + callOfOutline(`"N":N`, 2000), part: "at w.a(:5000)\n"},
-		"stray outlines": {classes: wide + callOfOutline(`"N":0`, 200), part: "at w.a(:5000)\n"},
-		"inlined calls":  {classes: wideClass("1:1:void post():7 -> a\n"), part: "at w.a(:1)\n"},
-		"lists of calls": {classes: wide + "void m() -> b\n" + listOfCalls(100_000), part: "at w.b()\n", after: wideFrame},
-		"indent":         {classes: wide, part: " ", after: wideFrame},
-		"module":         {classes: wide, before: "at ", part: "x", after: "/w.a()"},
-		"frame's file":   {classes: wide, before: "at w.a(Wide.", part: "x", after: ")"},
-		"mapping's file": {classes: wide + `# {"id":"sourceFile","fileName":"` + long + `"}`, part: "at w.a(:1)\n"},
-		"class's name":   {classes: long + " -> w:\n", part: "at w.a()\n"},
-		"causes":         {classes: long + " -> w:\n", part: "Caused by: w\n"},
-		"names in a key": {classes: "W -> w:\nvoid " + long + "() -> a\n", part: "Caused by: w\nat w.a()\n"},
-		"sets in a key":  {classes: wide, part: "Caused by: w\nat w.a()\n"},
-	}
-}
-
 func TestNoStageOfRestoringGrowsWithoutLimit(t *testing.T) {
 	for stage, s := range swellings() {
 		t.Run(stage, func(t *testing.T) {
 			r := open(t, "")
 			r.LimitReportMemory(32 << 20) // Finding that it's too large mustn't be costly either.
-			expectTooLarge(t, r, s.classes, s.report(s.partsInAMegabyte()))
+			classes, report := s.grow(s.partsInAMegabyte())
+			expectTooLarge(t, r, classes, report)
 		})
 	}
 }
@@ -152,5 +119,20 @@ func TestShortFramesOfManyInlinedCallsLoseNoOtherReports(t *testing.T) {
 				t.Errorf("got the status %q, want the report restored, or unchanged and too large", got.Status)
 			}
 		})
+	}
+}
+
+// These take the most memory for their cost. slow/limit.sh draws others.
+func TestTheHungriestShapesFitInMemory(t *testing.T) {
+	for name, c := range map[string]struct {
+		shape
+		size string
+	}{
+		"labels":          {shape{others: 8, inlined: 12, positions: 120, methodPadding: 30, filler: "x", indent: 4}, "repeats"},
+		"one wide frame":  {shape{others: 1999, positions: 1, methodPadding: 32, filler: "x", isMarked: true}, "positions"},
+		"long names":      {shape{others: 256, positions: 1, methodPadding: 520, filler: "x", hasCauses: true}, "repeats"},
+		"quotes in a key": {shape{others: 256, positions: 1, methodPadding: 95, filler: `"`, hasCauses: true}, "repeats"},
+	} {
+		t.Run(name, func(t *testing.T) { restoreAtTheLimit(t, c.shape.growing(c.size), megabyte) })
 	}
 }

@@ -1,8 +1,8 @@
 // Tells whether a report is too costly to restore, without restoring it. README.md has the rules.
 //
 // The numbers were chosen so that a unit of cost takes up to about 4 bytes of memory. If restoring
-// gets a new kind of work, count it here, and add a report that swells by it to
-// go/cost_limit_test.go.
+// gets a new kind of work, count it here, and add a `swelling` for it to go/growth_test.go. That
+// file's `shape`s mix several sizes, to test that the numbers are high enough.
 //
 // That memory includes a list's spare room. A block of up to 1 KB may be rounded up by half, and
 // still counts after it's freed. So run slow/limit.sh after any change in what restoring allocates.
