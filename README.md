@@ -16,30 +16,74 @@ You need Go 1.25 or later and a C compiler.
 That prints sample/restored.txt. To ship the library, build it with `release` in place of `build`.
 
 ## Call it from Go
-The package is in go/. Use it from your module with `require retrace v0.0.0` and
-`replace retrace => PATH/go`.
+This program is go/cmd/example/main.go. `Run` reads a stream, calls `load` for each mapping that it
+lacks, and calls `show` for each report and each line between reports.
 
 ```go
-restorer, err := retrace.New(8) // It keeps the 8 mappings that were used last.
-if err != nil {
-	return err
-}
-defer restorer.Close()
+// Command example restores one report, with a mapping that it has in memory.
+package main
 
-load := func(build string) ([]byte, error) {
-	if table, found := tables[build]; found {
-		return table, nil
+import (
+	"fmt"
+	"log"
+	"strings"
+
+	"retrace"
+)
+
+const mapping = `com.bank.NoFundsException -> a.b:
+com.bank.Ledger -> a.a:
+    1:3:void post():40:42 -> a
+`
+
+const reports = `=== crash report ===
+Build: 4.1.0
+a.b: 120.00 short
+    at a.a.a(SourceFile:2)
+=== end of report ===
+`
+
+func load(build string) ([]byte, error) {
+	if build != "4.1.0" {
+		return nil, retrace.ErrNoMapping // The report then passes through unchanged.
 	}
-	return nil, retrace.ErrNoMapping // The report then passes through unchanged.
+	return []byte(mapping), nil
 }
-return restorer.Run(os.Stdin, load, func(event retrace.Event) error {
+
+func show(event retrace.Event) error {
+	fmt.Print(event.Text)
 	if event.Kind == retrace.Report {
-		log.Println(event.Status, event.Build, event.Key, event.Exception)
+		fmt.Println(event.Status, event.Key, event.Exception)
 	}
-	_, err := os.Stdout.WriteString(event.Text)
-	return err
-})
+	return nil
+}
+
+func main() {
+	restorer, err := retrace.New(8) // It keeps the 8 mappings that were used last.
+	if err != nil {
+		log.Fatal(err)
+	}
+	defer restorer.Close()
+
+	if err := restorer.Run(strings.NewReader(reports), load, show); err != nil {
+		log.Fatal(err)
+	}
+}
 ```
+
+In go/, `go run ./cmd/example` prints:
+
+```
+=== crash report ===
+Build: 4.1.0
+a.b: 120.00 short
+    at com.bank.Ledger.post(Ledger.java:41)
+=== end of report ===
+restored 977a7ce253c417cf0f92a0fe5c47b78a com.bank.NoFundsException
+```
+
+To use the package from your own module, add `require retrace v0.0.0` and `replace retrace => PATH/go`
+to its go.mod.
 
 To drive it yourself, `Push` bytes, call `Next` until it says `NeedsInput`, and `Finish` at the end
 of the stream. When `Next` says `NeedsMapping`, nothing more comes out until you `Supply` or `Skip`
