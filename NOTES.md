@@ -34,27 +34,18 @@ None.
 14. A hang has no exception, and never shares a key with a report that isn't in the hang format.
 
 ## Other rules
-Formats
-- Frames are Java's, and a mapping is the mapping.txt that R8 or ProGuard writes.
-- A report stands between two markers and has a `Build:` line, which the backend can add if the app doesn't.
-- A build may add lists of calls to its mapping. Nothing here makes them, and without them only calls
-  of outlines are narrowed.
-
 Reports
-- A marker counts at the end of any line, and a report begins at the first byte of its begin marker.
-- What stands before a begin marker is read just as if the stream had ended there. So it's the open
-  report's last line, or a line from outside any report, and may itself end in either marker.
+- What stands before a begin marker on its line is the open report's last line, or a line from outside
+  any report. It may itself end in either marker.
 - A report with no end marker ends at the next report, or with the stream.
-- `Build:` has to start its line, or come straight after the app's prefix in a capture. It may stand
-  anywhere in the report. A name that's empty or isn't UTF-8 is missing, but conflicts with any other.
+- A `Build:` line may stand anywhere in a report, and the backend can add one if the app doesn't. A name
+  that's empty or isn't UTF-8 is missing, but conflicts with any other.
 - A `Build:` line with no line break after it has an empty name, so it conflicts with an earlier name.
-- A report with no build, or two different ones, passes through unchanged, with a status that says so.
 - A report's cost is counted before narrowing and before equal readings are merged, so one whose text
   would be short can still be too large. Its mapping is asked for first, and counts as used.
 - A frame outside any report passes through unchanged.
-- A frame has to be alone on its line, apart from the app's prefix in a capture. One with other text
-  before or after it isn't recognized. Nor is a line with a second `(`, such as a frame that broke off
-  where another one begins. That goes for the two vendors' frames too, so such a line never counts for a key.
+- Frames are Java's. One has to be alone on its line, apart from the app's prefix in a capture.
+  A line with a second `(` isn't recognized, such as a frame that broke off where another one begins.
 
 Captures and hangs
 - A thread's number is compared as written, like the process's. A date and a time needn't be real ones.
@@ -62,9 +53,7 @@ Captures and hangs
 - A tag may have any bytes but `: `, even spaces or bytes that aren't UTF-8. The spaces that pad it
   don't count, so `Bank    : ` and `Bank: ` are one tag. A line with an empty tag has no prefix.
 - A logged `Build:` is still a line of its writer's, so it parts that writer's frames as any text does.
-- A marker behind a prefix is still a marker, whoever logged it.
-- Other apps' lines count toward the limit on cost. So about 1.5 million lines of 100 bytes are too
-  large, whoever wrote them.
+- About 1.5 million lines of 100 bytes are too large, even if other apps wrote them.
 - A dump's first line is the app's, so frames of two dumps are never neighbors.
 - A lock line's indent is at least one space or tab. A blank line has nothing but white space.
 
@@ -75,8 +64,8 @@ Mappings
 - A skip covers one report, and the next report of that build asks again.
 - An entry that repeats the short name and range of the one above, and gives one source line, is its
   inlined caller. That line may be written `:13` or `:13:13`. Any other entry is an alternative to it.
-- Of R8's comments, only `sourceFile`, `outline`, `outlineCallsite` and `synthesized` are used. So
-  `rewriteFrame` removes no frame, and the compiler's own methods stay in the text.
+- Of R8's comments, only `sourceFile`, `outline`, `outlineCallsite` and `synthesized` are used.
+- Nothing here makes lists of calls, and without them only calls of outlines are narrowed.
 - A comment of a known kind is a bad line if its fields are wrong, or if it repeats a field's name.
 - An `outline` mark covers every entry with the same short name and the same compiled method's name.
 - A `synthesized` mark belongs to the method on the line above, not counting comments and blank lines.
@@ -86,18 +75,17 @@ Mappings
 Frames
 - A line picks the entries whose range holds it, or else those with no range, or else all of that name.
 - A source line that the mapping can't give is left out.
-- A method that its class's mapping lacks keeps its name and line. A frame of an unmapped class stays as it is.
+- A method that its class's mapping lacks keeps its line, as well as its name.
 - The file is the mapping's, or else the frame's if that's named after the class, or else `Class.java`.
-- Frames are neighbors only on consecutive lines, and only if the mapping has both methods. In a capture,
-  only their writer's lines count for that, and in a hang, lock lines don't.
+- Frames are neighbors only on consecutive lines, and only if the mapping has both methods.
+  README.md says which lines a capture or a hang leaves out for that.
 - If a run of neighbors contradicts the lists of calls, none of that run is narrowed by them.
 - Any code can call an outline or a class's initializer, whatever its list says.
 
 Keys
-- Only a restored report has a key, which is 32 hex digits.
-- A crash's key covers the first stack and each unindented `Caused by:`, by exception class and top five calls.
+- A key is 32 hex digits.
 - A hang whose main thread has no call that counts still has a key, which all such hangs share.
-- Messages, lines, suppressed exceptions, later threads and the compiler's own methods don't count.
+- Messages don't count, apart from the cases in README.md's limits.
 - The compiler's own methods use up none of the five calls. They are the marked ones, accessors
   (`access$` and then only digits), and any whose class or name has `$$ExternalSynthetic`,
   `$$InternalSynthetic`, `$$Lambda$`, `$r8$lambda$` or `-$$Nest$`.
