@@ -58,6 +58,7 @@ pub fn restore(report: [u8], mapping: Mapping) -> Restored {
   var replacements = List<Replacement>.filled(layout.lines.size, none)
   write_frames(edit replacements, layout, layout.passages.keyed, keyed, mapping)
   for done, passage in layout.passages.others {
+    // Writing one passage undoes nothing that holds of the others.
     invariant keeps_other_text(layout, replacements)
     invariant restores_frames(layout, layout.passages.keyed, replacements, mapping)
     invariant every k in 0..done {
@@ -150,7 +151,6 @@ fn write_frames(
       if line.frame is some(frame) { names_every_call(prefix, frame, line.readings, mapping) }
     }
 
-    prove restores_frame(replacement, prefix, i, frames, mapping)
     replacements[passage[i]] = replacement
   }
 }

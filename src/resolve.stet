@@ -58,9 +58,7 @@ fn readings_at(
   prove shows_all_left(readings, at, possible, frames, mapping)
   prove every reading in readings { is_from(reading, listed(frame, mapping)) }
   shown = distinct(readings)
-  prove every reading in shown { is_from(reading, listed(frame, mapping)) } by {
-    shown_is_from(reading, readings, listed(frame, mapping))
-  }
+  prove every reading in shown { is_from(reading, listed(frame, mapping)) }
 
   shown
 }

@@ -182,8 +182,3 @@ spec fn shows_all_left(
     }
   }
 }
-
-proof fn shown_is_from(calls: [Call], readings: [Reading], entries: [Entry]) {
-  require shows(readings, calls), every reading in readings { is_from(reading, entries) }
-  claim is_from(calls, entries)
-}

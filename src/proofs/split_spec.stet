@@ -57,7 +57,6 @@ proof fn begin_line_finishes(split: Split, ending: [u8]) {
     == Split { parts: split.finished().parts, report: begin + ending }
 
   pushed_line(split, begin + ending)
-  ending_is_trimmed(split.line, begin, ending)
 }
 
 proof fn end_line_closes(split: Split, ending: [u8]) {
