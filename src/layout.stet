@@ -69,6 +69,9 @@ pub fn Layout.line(self, at: Int) -> Line {
 pub fn Layout.frame(self, at: Int) -> Frame? {
   require 0 <= at < @lines.size
 
+  // The claims about restoring find their frames here too, so they wouldn't notice a slip.
+  claim result == Frame.parse(@line(at).text, @format)
+
   Frame.parse(@line(at).text, @format)
 }
 
